@@ -1,0 +1,33 @@
+const names: List<Text> = ["Ann", "Bo Li", "Zoë"]
+
+test "case, spaces and how an accent was typed don't matter" {
+  expect read("ann>BO LI\n  Zoe\u{308} >\tAnn ", names)
+    == Papers { ballots: [:ranked([0, 1]), :ranked([2, 0])] }
+}
+
+test "comments, empty lines and a Windows editor's marks aren't ballots" {
+  expect read("\u{feff}# Block A\r\n\r\nAnn\r\n  \r\n", names) == Papers { ballots: [:ranked([0])] }
+  expect read("", names) == Papers {}
+}
+
+test "a flawed paper is an invalid ballot, and its line is noted" {
+  (line, flaw) = each(
+    ("-", Flaw.blank),
+    ("Ann > > Zoë", Flaw.skipped_rank),
+    ("Ann >", Flaw.skipped_rank),
+    ("Ann > Bo", Flaw.unknown_name),
+    ("Ann, Zoë", Flaw.unknown_name),
+    ("Ann > Zoë > ann", Flaw.repeated_name),
+  )
+  expect read("# Block A\n{line}\nZoë\n", names) == Papers {
+    ballots: [:invalid, :ranked([2])],
+    invalid_lines: [InvalidLine { number: 2, flaw }],
+  }
+}
+
+test "whatever is written on a line, it's one ballot" (scribbles: List<Text>) {
+  text = scribbles.map(scribble => "Ann{scribble.replace("\n", " ")}\n").join("")
+  papers = read(text, names)
+  expect papers.ballots.size == scribbles.size
+  expect papers.invalid_lines.size == papers.ballots.count(ballot => ballot is :invalid)
+}
