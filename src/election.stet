@@ -1,0 +1,91 @@
+// What's fixed when a count is opened: the candidates, the bundles and the number of ballots cast.
+import codec
+import sha256
+import unicode
+import ./papers
+import ./tally { Candidate }
+
+// Names go on the observers' sheet as they are, so none can hold a line break or an escape code.
+pub type Name = Text where is_name(it), "must be printable, and can't begin or end with a space"
+
+fn is_name(text: Str) -> Bool {
+  not text.is_empty()
+    and unicode.trim(text) == text
+    and not text.char_list().any(char => char.is_unsafe_to_print())
+}
+
+pub data Bundle { name: Name, ballots: Size, sha256: Text }
+
+pub type Election {
+  pub readonly candidates: List<Name>,
+  pub readonly bundles: List<Bundle>,
+  pub readonly cast: Size,
+}
+  claim @bundles.size > 0
+  claim @bundles.sum(bundle => bundle.ballots) == @cast
+
+pub Election is Equal
+
+pub type SetupError =
+  | unusable_candidate(Name)
+  | same_candidate(Name)
+  | no_bundles
+  | same_bundle(Name)
+  | miscounted(found: Int, cast: Int)
+
+pub SetupError is Shown {
+  fn text(self) -> Text {
+    match self {
+      :unusable_candidate(name) =>
+        "{name} can't be written on a ballot, where >, a leading # and a lone - have meanings"
+      :same_candidate(name) => "two candidates are named {name}"
+      :no_bundles => "there are no bundles"
+      :same_bundle(name) => "two bundles are named {name}"
+      :miscounted(found, cast) =>
+        "the bundles hold {found.with_noun("ballot")}, but --cast is {cast.with_commas()}"
+    }
+  }
+}
+
+// `cast` comes from the meeting's register, so it shows up a bundle that was left out.
+pub fn Election.new(candidates: [Name], bundles: [Bundle], cast: Size) -> Election {
+  claim if succeeds {
+    result.candidates == candidates and result.bundles == bundles and result.cast == cast
+  }
+
+  if candidates.first_where(name => not papers.can_be_ranked(name)) is some(name) {
+    fail SetupError.unusable_candidate(name)
+  }
+
+  if first_repeat(candidates) is some(name) { fail SetupError.same_candidate(name) }
+  if bundles.is_empty() { fail SetupError.no_bundles }
+  if first_repeat(bundles.map(bundle => bundle.name)) is some(name) {
+    fail SetupError.same_bundle(name)
+  }
+
+  found = bundles.sum(bundle => bundle.ballots)
+  if found != cast { fail SetupError.miscounted(found, cast) }
+  Election { candidates, bundles, cast }
+}
+
+fn first_repeat(names: [Name]) -> Name? {
+  var seen = Set<Text>()
+  for name in names {
+    if not seen.add(unicode.name_key(name)) { return name }
+  }
+
+  none
+}
+
+pub fn is_same_name(a: Str, b: Str) -> Bool { unicode.name_key(a) == unicode.name_key(b) }
+
+pub fn Election.find_candidate(self, name: Str) -> Candidate? {
+  @candidates.find_where(candidate => is_same_name(candidate, name))
+}
+
+pub fn Election.find_bundle(self, name: Str) -> Size? {
+  @bundles.find_where(bundle => is_same_name(bundle.name, name))
+}
+
+// What sha256sum prints for a file, so that observers can compare a bundle with their own copy.
+pub fn fingerprint(contents: [u8]) -> Text { codec.hex(sha256.sha256(contents)) }
