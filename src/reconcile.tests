@@ -1,0 +1,31 @@
+import ./election { Bundle }
+
+test "a round's totals are the sums of its bundles" {
+  bundles = [
+    Bundle { name: "east", ballots: 4, sha256: "" },
+    Bundle { name: "west", ballots: 6, sha256: "" },
+  ]
+  postings = [
+    Posting { teller: "Pat", tally: Tally { votes: [1, 2], invalid: 1 } },
+    Posting { teller: "Sam", tally: Tally { votes: [3, 0], exhausted: 1, invalid: 2 } },
+  ]
+  round = Round.new(Election.new(["Ann", "Bo"], bundles, 10), postings, "Sam")
+  expect round.totals == Tally { votes: [4, 2], exhausted: 1, invalid: 3 }
+}
+
+const first_round = Tally { votes: [5, 4, 3], exhausted: 1, invalid: 2 }
+
+test "the loser's ballots are traced to their new piles" {
+  expect transfers(first_round, Tally { votes: [5, 6, 0], exhausted: 2, invalid: 2 }, 2)
+    == Tally { votes: [0, 2, 0], exhausted: 1 }
+}
+
+test "no other ballot may move" {
+  after = each(
+    Tally { votes: [5, 6, 1], exhausted: 1, invalid: 2 },
+    Tally { votes: [4, 8, 0], exhausted: 1, invalid: 2 },
+    Tally { votes: [5, 8, 0], exhausted: 0, invalid: 2 },
+    Tally { votes: [5, 6, 0], exhausted: 1, invalid: 3 },
+  )
+  expect transfers(first_round, after, 2) is none
+}
