@@ -1,0 +1,208 @@
+// The state of a count, and every change that can be made to it. It uses no files, so its rules can
+// be proved.
+import ./election { Election, Name }
+import ./reconcile { Posting, Round, covers, covers_all, only_moves_from, transfers }
+import ./tally { Candidate, Tally }
+import ./verdict { Verdict, has_majority, is_last }
+
+// A teller's claim on one bundle, for one round. No two tickets of a count have the same number.
+pub data Ticket { number: Size, teller: Name, round: Size, bundle: Size }
+
+// How far a bundle has got in the open round.
+pub type Slot = waiting | claimed(Ticket) | posted(Posting)
+
+// `rounds` has the rounds that are over, and `dropped` has who went out after each. The last of
+// them has nobody if it decided the count, or ended in a tie. Otherwise the next round is open.
+pub type Count {
+  pub readonly election: Election,
+  pub readonly rounds: List<Round>,
+  pub readonly dropped: List<Candidate>,
+  pub readonly slots: List<Slot>,
+  pub readonly tickets_issued: Size,
+}
+  // In every round, the votes plus the exhausted and invalid ballots equal the ballots cast.
+  claim every round in @rounds {
+    round.totals.total() == @election.cast and round.totals.votes.size == @election.candidates.size
+  }
+
+  // Nobody goes out except after a round that has every bundle in it.
+  claim every round in @rounds { covers_all(round.postings, @election) }
+  claim @dropped.size <= @rounds.size <= @dropped.size + 1
+
+  // Whoever went out was in last place.
+  claim every at, loser in @dropped { is_last(loser, @rounds[at].totals.votes, @dropped[..at]) }
+
+  claim @slots.size == @election.bundles.size
+  claim every bundle, slot in @slots {
+    match slot {
+      :waiting => true
+      :claimed(ticket) => ticket.bundle == bundle
+        and ticket.round == @rounds.size + 1
+        and ticket.number <= @tickets_issued
+      :posted(posting) => covers(posting.tally, @election, bundle)
+    }
+  }
+
+  // A round doesn't stay open once its last bundle is in, and no bundle is out between rounds.
+  claim any slot in @slots { slot is not :posted(_) }
+  claim @rounds.size == @dropped.size or every slot in @slots { slot is :waiting }
+
+  // A ticket that has been used or lost never becomes good again.
+  claim every method {
+    every ticket: Ticket {
+      if (old self).is_spent(ticket) { @is_spent(ticket) }
+    }
+  }
+
+  // The past doesn't change.
+  claim every method {
+    @election == old @election
+      and (old @rounds).is_prefix_of(@rounds)
+      and (old @dropped).is_prefix_of(@dropped)
+  }
+
+pub Count is Equal
+
+pub table Refusal | message: Str {
+  earlier_round   | "the claim is from an earlier round"
+  reassigned      | "the claim has been reassigned"
+  does_not_add_up | "the tally doesn't agree with the bundle's size or its last tally"
+}
+
+pub fn Count.new(election: Election) -> Count {
+  claim result.election == election and result.rounds.size == 0
+  claim every slot in result.slots { slot is :waiting }
+
+  slots = List.filled(election.bundles.size, Slot.waiting)
+  Count { election, rounds: [], dropped: [], slots, tickets_issued: 0 }
+}
+
+// Returns the last round's verdict, or none while a round is open.
+pub fn Count.verdict(self) -> Verdict? {
+  // Nobody is elected without a majority in a round that's over, and so has every bundle in it.
+  claim if result is some(:elected(winner)) {
+    @rounds.size > @dropped.size and has_majority(winner, @rounds[@dropped.size].totals.votes)
+  }
+
+  if @has_open_round() { return none }
+  Verdict.of(@rounds[@dropped.size].totals.votes, @dropped)
+}
+
+pub fn Count.has_open_round(self) -> Bool { @rounds.size == @dropped.size }
+
+// The number of the open round, or of the one that would be opened next.
+pub fn Count.round_number(self) -> Int { @rounds.size + 1 }
+
+pub fn Count.holds(self, ticket: Ticket) -> Bool {
+  claim result == @is_current(ticket)
+
+  @slots.get(ticket.bundle) is some(:claimed(current)) and current == ticket
+}
+
+pub spec fn Count.is_current(self, ticket: Ticket) -> Bool {
+  ticket.bundle < @slots.size and @slots[ticket.bundle] == :claimed(ticket)
+}
+
+pub spec fn Count.is_spent(self, ticket: Ticket) -> Bool {
+  ticket.number <= @tickets_issued and not @is_current(ticket)
+}
+
+// Returns none unless the bundle is waiting to be counted.
+pub fn Count.claim_bundle(edit self, bundle: Size, teller: Name) -> Ticket? {
+  require bundle < @slots.size
+  claim (result is not none) == old (@rounds.size == @dropped.size and @slots[bundle] is :waiting)
+  claim @rounds == old @rounds and @dropped == old @dropped
+  claim match result {
+    some(ticket) => ticket.teller == teller
+      and ticket.number > old @tickets_issued
+      and @slots == (old @slots).with_item_at(bundle, :claimed(ticket))
+    none => self == old self
+  }
+
+  if not @has_open_round() or @slots[bundle] is not :waiting { return none }
+  @tickets_issued += 1
+  ticket = Ticket { number: @tickets_issued, teller, round: @round_number(), bundle }
+  @slots[bundle] = :claimed(ticket)
+  ticket
+}
+
+// Records a bundle's tally. If that was the last one out, the same change reconciles the round,
+// drops the weakest candidate and opens the next round.
+pub fn Count.post(edit self, ticket: Ticket, tally: Tally) {
+  claim succeeds == old (@is_current(ticket) and @is_possible(ticket.bundle, tally))
+  claim if ticket.round != old @rounds.size + 1 or (old self).is_spent(ticket) { fails }
+  claim if fails { self == old self } else { @is_spent(ticket) }
+
+  // The tally goes in its own bundle's place, and the round ends just when no other is outstanding.
+  claim if succeeds {
+    filled =
+      (old @slots).with_item_at(ticket.bundle, :posted(Posting { teller: ticket.teller, tally }))
+    if every slot in filled { slot is :posted(_) } {
+      @rounds.size == old @rounds.size + 1 and every bundle, slot in @slots {
+        slot is :waiting and filled[bundle] == :posted(@rounds[old @rounds.size].postings[bundle])
+      }
+    } else {
+      @slots == filled and @rounds == old @rounds and @dropped == old @dropped
+    }
+  }
+
+  // It drops someone just if they're last by themselves, and nobody has won.
+  claim if @rounds.size > old @rounds.size {
+    match Verdict.of(@rounds[old @rounds.size].totals.votes, old @dropped) {
+      :weakest(loser) => @dropped == old @dropped + [loser]
+      :elected(_) | :tied(_) | :no_votes => @dropped == old @dropped
+    }
+  }
+
+  if ticket.round < @round_number() { fail Refusal.earlier_round }
+  if not @holds(ticket) { fail Refusal.reassigned }
+  if not @adds_up(ticket.bundle, tally) { fail Refusal.does_not_add_up }
+
+  @slots[ticket.bundle] = :posted(Posting { teller: ticket.teller, tally })
+  postings = all_postings(@slots) else return
+
+  round = Round.new(@election, postings, ticket.teller)
+  if Verdict.of(round.totals.votes, @dropped) is :weakest(loser) { @dropped.push(loser) }
+  @rounds.push(round)
+  @slots = List.filled(@slots.size, Slot.waiting)
+}
+
+// Whether a bundle could have this tally in the open round.
+pub spec fn Count.is_possible(self, bundle: Int, tally: Tally) -> Bool {
+  covers(tally, @election, bundle)
+    and (every loser in @dropped { tally.votes[loser] == 0 })
+    and if @dropped.size > 0 {
+      last = @dropped.size - 1
+      only_moves_from(@rounds[last].postings[bundle].tally, tally, @dropped[last])
+    }
+}
+
+fn Count.adds_up(self, bundle: Size, tally: Tally) -> Bool {
+  require bundle < @slots.size
+  claim result == @is_possible(bundle, tally)
+
+  if tally.votes.size != @election.candidates.size { return false }
+  if tally.votes.sum() + tally.exhausted + tally.invalid != @election.bundles[bundle].ballots {
+    return false
+  }
+
+  if @dropped.any(out => tally.votes[out] != 0) { return false }
+  loser = @dropped.last() else return true
+  transfers(@rounds[@dropped.size - 1].postings[bundle].tally, tally, loser) is not none
+}
+
+// Returns none while a bundle is outstanding.
+fn all_postings(slots: [Slot]) -> List<Posting>? {
+  claim (result is not none) == every slot in slots { slot is :posted(_) }
+  claim if result is some(found) {
+    found.size == slots.size and every bundle, slot in slots { slot == :posted(found[bundle]) }
+  }
+
+  var postings = List<Posting>()
+  for slot in slots {
+    :posted(posting) = slot else return none
+    postings.push(posting)
+  }
+
+  postings
+}
