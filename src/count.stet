@@ -11,6 +11,15 @@ pub data Ticket { number: Size, teller: Name, round: Size, bundle: Size }
 // How far a bundle has got in the open round.
 pub type Slot = waiting | claimed(Ticket) | posted(Posting)
 
+// Why a claim ended without a result.
+pub table Lapse | description: Str {
+  left          | "left without posting"
+  disputed      | "did not confirm the tally"
+  reassigned    | "had the claim reassigned"
+}
+
+pub data LapsedClaim { ticket: Ticket, reason: Lapse }
+
 // `rounds` has the rounds that are over, and `dropped` has who went out after each. The last of
 // them has nobody if it decided the count, or ended in a tie. Otherwise the next round is open.
 pub type Count {
@@ -19,6 +28,7 @@ pub type Count {
   pub readonly dropped: List<Candidate>,
   pub readonly slots: List<Slot>,
   pub readonly tickets_issued: Size,
+  pub readonly lapsed: List<LapsedClaim>,
 }
   // In every round, the votes plus the exhausted and invalid ballots equal the ballots cast.
   claim every round in @rounds {
@@ -42,6 +52,8 @@ pub type Count {
       :posted(posting) => covers(posting.tally, @election, bundle)
     }
   }
+
+  claim every entry in @lapsed { entry.ticket.bundle < @slots.size }
 
   // A round doesn't stay open once its last bundle is in, and no bundle is out between rounds.
   claim any slot in @slots { slot is not :posted(_) }
@@ -74,7 +86,7 @@ pub fn Count.new(election: Election) -> Count {
   claim every slot in result.slots { slot is :waiting }
 
   slots = List.filled(election.bundles.size, Slot.waiting)
-  Count { election, rounds: [], dropped: [], slots, tickets_issued: 0 }
+  Count { election, rounds: [], dropped: [], slots, tickets_issued: 0, lapsed: [] }
 }
 
 // Returns the last round's verdict, or none while a round is open.
@@ -124,6 +136,22 @@ pub fn Count.claim_bundle(edit self, bundle: Size, teller: Name) -> Ticket? {
   ticket = Ticket { number: @tickets_issued, teller, round: @round_number(), bundle }
   @slots[bundle] = :claimed(ticket)
   ticket
+}
+
+// Puts a bundle back for another teller. Returns false if the ticket no longer holds it.
+pub fn Count.release(edit self, ticket: Ticket, reason: Lapse) -> Bool {
+  claim result == (old self).is_current(ticket)
+  claim @rounds == old @rounds and @dropped == old @dropped
+  claim if result {
+    @is_spent(ticket) and @slots == (old @slots).with_item_at(ticket.bundle, :waiting)
+  } else {
+    self == old self
+  }
+
+  if not @holds(ticket) { return false }
+  @slots[ticket.bundle] = :waiting
+  @lapsed.push(LapsedClaim { ticket, reason })
+  true
 }
 
 // Records a bundle's tally. If that was the last one out, the same change reconciles the round,

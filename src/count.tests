@@ -61,3 +61,15 @@ test "a tally that loses, invents or moves the wrong ballots is refused" {
   expect count.post(ticket, Tally { votes }) fails :does_not_add_up
   expect count.holds(ticket)
 }
+
+test "a reassigned claim is never counted, even if the same teller gets the bundle back" {
+  var count = new_count()
+  lost = count.ticket_for(0, "Pat")
+  expect count.release(lost, :reassigned)
+  expect count.post(lost, Tally { votes: [5, 0, 0] }) fails :reassigned
+
+  current = count.ticket_for(0, each("Pat", "Sam"))
+  expect count.post(lost, Tally { votes: [5, 0, 0] }) fails :reassigned
+  expect not count.release(lost, :left) and count.holds(current)
+  expect count.lapsed == [LapsedClaim { ticket: lost, reason: :reassigned }]
+}
