@@ -195,6 +195,19 @@ pub fn Count.post(edit self, ticket: Ticket, tally: Tally) {
   @slots = List.filled(@slots.size, Slot.waiting)
 }
 
+// Carries out the chair's ruling on a tie, and opens the next round. Returns false unless the
+// candidate is one of those tied.
+pub fn Count.break_tie(edit self, loser: Candidate) -> Bool {
+  claim result == old (@verdict() is some(:tied(group)) and group.has(loser))
+  claim @rounds == old @rounds and @slots == old @slots
+  claim if result { @dropped == old @dropped + [loser] } else { self == old self }
+
+  some(:tied(tied)) = @verdict() else return false
+  if not tied.has(loser) { return false }
+  @dropped.push(loser)
+  true
+}
+
 // Whether a bundle could have this tally in the open round.
 pub spec fn Count.is_possible(self, bundle: Int, tally: Tally) -> Bool {
   covers(tally, @election, bundle)

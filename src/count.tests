@@ -73,3 +73,16 @@ test "a reassigned claim is never counted, even if the same teller gets the bund
   expect not count.release(lost, :left) and count.holds(current)
   expect count.lapsed == [LapsedClaim { ticket: lost, reason: :reassigned }]
 }
+
+test "a tie stops the count until the chair drops one of those tied" {
+  var count = new_count()
+  expect not count.break_tie(1)
+  count.post_votes(0, [2, 1, 2])
+  expect not count.break_tie(1)
+  count.post_votes(1, [2, 2, 1])
+  expect count.verdict() == :tied([1, 2]) and count.claim_bundle(0, "Pat") is none
+
+  expect not count.break_tie(0)
+  expect count.break_tie(1) and count.dropped == [1]
+  expect not count.break_tie(2) and count.claim_bundle(0, "Pat")?.round == 2
+}
