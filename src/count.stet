@@ -1,5 +1,6 @@
 // The state of a count, and every change that can be made to it. It uses no files, so its rules can
 // be proved.
+import json { Json }
 import ./election { Election, Name }
 import ./reconcile { Posting, Round, covers, covers_all, only_moves_from, transfers }
 import ./tally { Candidate, Tally }
@@ -40,6 +41,7 @@ pub type Count {
   claim @dropped.size <= @rounds.size <= @dropped.size + 1
 
   // Whoever went out was in last place.
+  // allow(slow-guard): it only loops over candidates, who are few.
   claim every at, loser in @dropped { is_last(loser, @rounds[at].totals.votes, @dropped[..at]) }
 
   claim @slots.size == @election.bundles.size
@@ -74,6 +76,9 @@ pub type Count {
   }
 
 pub Count is Equal
+
+// Reading a Count tests it against the claims above, so a file that breaks one is refused.
+pub Count is Json { is_saved = true }
 
 pub table Refusal | message: Str {
   earlier_round   | "the claim is from an earlier round"

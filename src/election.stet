@@ -1,5 +1,6 @@
 // What's fixed when a count is opened: the candidates, the bundles and the number of ballots cast.
 import codec
+import json { Json }
 import sha256
 import unicode
 import ./papers
@@ -25,6 +26,7 @@ pub type Election {
   claim @bundles.sum(bundle => bundle.ballots) == @cast
 
 pub Election is Equal
+pub Election is Json
 
 pub type SetupError =
   | unusable_candidate(Name)

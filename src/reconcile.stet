@@ -1,4 +1,5 @@
 // Adds up a round's bundles, and works out where the dropped candidate's ballots went.
+import json { Json }
 import ./election { Election, Name }
 import ./tally { Candidate, Tally }
 
@@ -12,6 +13,8 @@ pub type Round {
   pub readonly reconciled_by: Name,
 }
   claim every posted in @postings { posted.tally.votes.size == @totals.votes.size }
+
+  // allow(slow-guard): it reads each posted number once.
   claim every candidate, votes in @totals.votes {
     votes == @postings.sum(posted => posted.tally.votes.get(candidate) else 0)
   }
@@ -19,6 +22,7 @@ pub type Round {
   claim @totals.invalid == @postings.sum(posted => posted.tally.invalid)
 
 pub Round is Equal
+pub Round is Json
 
 // Whether a tally has each of a bundle's ballots in one pile.
 pub spec fn covers(tally: Tally, election: Election, bundle: Int) -> Bool {

@@ -1,0 +1,20 @@
+// The observers' sheet.
+import unicode
+import ./count { Count }
+import ./election { Election }
+
+pub fn write(state: Count) -> Text { heading(state.election) }
+
+fn heading(poll: Election) -> Text {
+  var rows: List<List<Text>> = [["Bundle", "Ballots", "SHA-256"]]
+  for bundle in poll.bundles {
+    rows.push([bundle.name, bundle.ballots.with_commas(), bundle.sha256])
+  }
+
+  "Candidates: {poll.candidates.join(", ")}\nBallots cast: {poll.cast.with_commas()}\n\n"
+    + indented_table(rows, [:left, :right])
+}
+
+fn indented_table(rows: [List<Text>], alignments: [unicode.Align]) -> Text {
+  unicode.format_table(rows, alignments).lines().map(line => "  {line}\n").join("")
+}
