@@ -8,10 +8,12 @@ import ./papers
 import ./problem { Problem }
 import ./sheet
 import ./store { Store }
+import ./teller
 
 // Counts ranked ballots in rounds, with any number of tellers sharing one folder.
 type Command =
   | open(folder: cli.File, bundles: Files, Open)  // start a count, and seal its bundles
+  | tell(folder: cli.File, Tell)                  // join a count as a teller
   | sheet(folder: cli.File)                       // print the observers' sheet
 
 data Open {
@@ -19,11 +21,16 @@ data Open {
   cast: Size,         // how many ballots were cast, by the meeting's register
 }
 
+data Tell {
+  name: Name,  // your name, for the sheet
+}
+
 type Files = List<cli.File> where it.size > 0
 type Names = List<Name> where it.size > 0, "is needed"
 
 Command is cli.Cli
 Open is cli.Cli { candidates as "-c --candidate NAME", cast as "--cast N" }
+Tell is cli.Cli { name as "--as NAME" }
 
 fn open_count(folder: Store, files: [cli.File], options: Open) {
   var bundles = List<Bundle>(), contents = List<Text>(), warnings = ""
@@ -33,9 +40,7 @@ fn open_count(folder: Store, files: [cli.File], options: Open) {
     name = Name.of(last else whole)
       else fail Problem { message: "{file}: a bundle needs a printable name, with no outer spaces" }
     found = papers.read(text, options.candidates)
-    for line in found.invalid_lines {
-      warnings.add("{name}, line {line.number}: invalid, as {line.flaw.message}\n")
-    }
+    for line in found.invalid_lines { warnings.add("{name}: {line}\n") }
 
     bundles.push(Bundle { name, ballots: found.ballots.size, sha256: election.fingerprint(text) })
     contents.push(text)
@@ -51,6 +56,7 @@ fn open_count(folder: Store, files: [cli.File], options: Open) {
 fn run(command: Command) {
   match command {
     :open(folder, files, options) => open_count(Store.new(folder.path()), files, options)
+    :tell(folder, options) => teller.work(Store.new(folder.path()), options.name)
     :sheet(folder) => io.write_stdout(sheet.write(Store.new(folder.path()).load()))
   }
 }

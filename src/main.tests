@@ -1,4 +1,5 @@
 // These tests run the real main on a simulated machine.
+import json
 import server/scenarios {
   CommandResult, check_all_or_nothing, check_concurrent, read_file, run_command, write_file,
 }
@@ -19,7 +20,7 @@ fn refusal(message: Str) -> CommandResult {
 test "opening a count seals its bundles, and points out invalid ballots" with scenarios {
   with_bundles(() => {
     expect run_command(open_command) == CommandResult {
-      stdout: "east, line 6: invalid, as it's blank\nSealed 13 ballots in 2 bundles. Round 1 is open.\n",
+      stdout: "east: line 6 is invalid, as it's blank\nSealed 13 ballots in 2 bundles. Round 1 is open.\n",
     }
 
     expect read_file("count/sealed/west") == west
@@ -69,5 +70,82 @@ test "whatever fails, a count is opened whole or not at all" with scenarios {
 test "two counts can't be opened in one folder at once" with scenarios {
   with_bundles(() => {
     check_concurrent(open_command, "open count --cast 6 -c Ann box/east", reads: ["sheet count"])
+  })
+}
+
+fn with_count(scene: fn()) {
+  with_bundles(() => {
+    expect run_command(open_command).exit_code == 0
+    scene()
+  })
+}
+
+// Runs a teller who gives these answers, which are separated by spaces, and then leaves.
+fn tell(name: Str, answers: Str) -> CommandResult {
+  run_command("tell count --as {name}", input: answers.replace(" ", "\n"))
+}
+
+fn saved_count() -> Count {
+  json.decode_saved<Count>(read_file("count/count.json") else panic("the count was opened"))
+}
+
+test "a teller sees each tally, and the last bundle opens the next round" with scenarios {
+  with_count(() => {
+    shown = """
+
+      Round 1, bundle east: 6 ballots
+        Ann          2
+        Bo           1
+        Cy           2
+        (exhausted)  0
+        (invalid)    1
+        line 6 is invalid, as it's blank
+      Post this tally? (yes, no or quit) Posted.
+
+      Round 1, bundle west: 7 ballots
+        Ann          3
+        Bo           3
+        Cy           1
+        (exhausted)  0
+        (invalid)    0
+      Post this tally? (yes, no or quit) Posted.
+      That was the last bundle of round 1. Its totals account for the 13 ballots cast.
+      Cy is eliminated. Round 2 is open.
+
+      Round 2, bundle east: 6 ballots
+        Ann          2
+        Bo           3
+        (exhausted)  0
+        (invalid)    1
+      Post this tally? (yes, no or quit) Not posted. The bundle is left for another teller.
+
+      """
+    expect tell("Pat", "y YES q") == CommandResult { stdout: shown }
+    expect tell("Sam", "y y").stdout.ends_with("cast.\nBo is elected.\n")
+    expect tell("Lee", "") == CommandResult { stdout: "Bo is elected.\n" }
+  })
+}
+
+test "nothing but yes posts a tally" with scenarios {
+  with_count(() => {
+    expect tell("Pat", each("", " ", "q", "n", "yy", "ok 1 yes?")).exit_code == 0
+    expect saved_count().slots == [:waiting, :waiting]
+  })
+}
+
+test "a disputed bundle is left for another teller" with scenarios {
+  with_count(() => {
+    _ = tell("Pat", "n y")
+    _ = tell("Sam", "y")
+    state = saved_count()
+    expect state.rounds[0].postings.map(posting => posting.teller) == ["Sam", "Pat"]
+    expect state.lapsed[0].ticket.teller == "Pat" and state.lapsed[0].reason is :disputed
+  })
+}
+
+test "a sealed bundle that has been altered isn't counted" with scenarios {
+  with_count(() => {
+    write_file("count/sealed/east", east.replace("Cy > Bo", "Ann"))
+    expect tell("Pat", "y") == refusal("count/sealed/east has changed since it was sealed")
   })
 }

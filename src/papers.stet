@@ -11,6 +11,10 @@ pub table Flaw  | message: Str {
 
 pub data InvalidLine { number: Int, flaw: Flaw }
 
+pub InvalidLine is Shown {
+  fn text(self) -> Text { "line {@number} is invalid, as {@flaw.message}" }
+}
+
 // `ballots` has the invalid ones too, and `invalid_lines` says where they are.
 pub data Papers { ballots: List<Ballot> = [], invalid_lines: List<InvalidLine> = [] }
 

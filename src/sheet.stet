@@ -1,7 +1,7 @@
 // The observers' sheet.
-import unicode
 import ./count { Count }
 import ./election { Election }
+import ./wording
 
 pub fn write(state: Count) -> Text { heading(state.election) }
 
@@ -12,9 +12,5 @@ fn heading(poll: Election) -> Text {
   }
 
   "Candidates: {poll.candidates.join(", ")}\nBallots cast: {poll.cast.with_commas()}\n\n"
-    + indented_table(rows, [:left, :right])
-}
-
-fn indented_table(rows: [List<Text>], alignments: [unicode.Align]) -> Text {
-  unicode.format_table(rows, alignments).lines().map(line => "  {line}\n").join("")
+    + wording.indented_table(rows, [:left, :right])
 }

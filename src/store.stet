@@ -5,6 +5,7 @@
 import io
 import json
 import ./count { Count }
+import ./election { Bundle }
 import ./problem { Problem }
 
 pub type Store { top: Path }
@@ -38,6 +39,28 @@ pub fn Store.load(self) -> Count {
   json.decode_saved<Count>(saved) catch e {
     fail Problem { message: "{@count_file().display()} is damaged: {e}" }
   }
+}
+
+// Changes the count while other processes wait. If `change` fails, nothing is saved.
+pub fn Store.update<R: Owned, E>(self, change: fn(edit Count) -> R fails E) -> R {
+  _lock = @lock()
+  was = @load()
+  var now = copy was
+  outcome = change(edit now)
+  if now != was { @save(now) }
+  outcome
+}
+
+pub fn Store.read_bundle(self, bundle: Bundle) -> Text {
+  claim if succeeds { election.fingerprint(result) == bundle.sha256 }
+
+  file = @sealed_file(bundle.name)
+  text = io.read_text(file)
+  if election.fingerprint(text) != bundle.sha256 {
+    fail Problem { message: "{file.display()} has changed since it was sealed" }
+  }
+
+  text
 }
 
 fn Store.save(self, state: Count) { io.save(@count_file(), json.encode(state)) }

@@ -1,0 +1,123 @@
+// A teller's process: claim a bundle, tally it, ask for confirmation, post the result, and repeat.
+import io
+import system
+import ./count { Count, Lapse, Refusal, Ticket }
+import ./election { Name }
+import ./papers { InvalidLine }
+import ./problem { Problem }
+import ./store { Store }
+import ./tally { Tally }
+import ./wording
+
+pub type Answer = yes | no | quit
+
+// `disputed` has the round and bundle of each tally that this teller wouldn't confirm. Those are
+// left for someone else.
+type Teller { folder: Store, name: Name, disputed: Set<(Size, Size)> = Set() }
+
+pub fn work(folder: Store, name: Name) {
+  var teller = Teller { folder, name }
+  loop {
+    (state, claimed) = folder.update((edit now) => {
+      ticket = teller.claim_next(edit now)
+      (copy now, ticket)
+    })
+
+    ticket = claimed else return say(wording.headline(state))
+    if teller.count_bundle(state, ticket) is :quit { return }
+  }
+}
+
+fn Teller.claim_next(self, edit state: Count) -> Ticket? {
+  for bundle in 0..state.slots.size {
+    if @disputed.has((state.round_number(), bundle)) { continue }
+    if state.claim_bundle(bundle, @name) is some(ticket) { return ticket }
+  }
+
+  none
+}
+
+// `state` is the count as it was when the ticket was issued. Nothing is locked meanwhile, so the
+// teller may take as long as they like.
+fn Teller.count_bundle(edit self, state: Count, ticket: Ticket) -> Answer {
+  poll = state.election
+  bundle = poll.bundles[ticket.bundle]
+  found = papers.read(@folder.read_bundle(bundle), poll.candidates)
+  counted = Tally.of(found.ballots, poll.candidates.size, state.dropped)
+
+  answer = confirm(state, ticket, counted, found.invalid_lines)
+  match answer {
+    :yes => @post(state, ticket, counted)
+    :no => {
+      @disputed.add((ticket.round, ticket.bundle))
+      @give_back(state, ticket, :disputed)
+    }
+    :quit => @give_back(state, ticket, :left)
+  }
+
+  answer
+}
+
+// Shows a tally, and asks whether to post it. The end of the input counts as quitting.
+pub fn confirm(state: Count, ticket: Ticket, counted: Tally, invalid: [InvalidLine]) -> Answer {
+  bundle = state.election.bundles[ticket.bundle]
+  rows = wording.piles(state.election, counted, state.dropped)
+    .map(((label, size)) => [label, size.with_commas()].map(cell => copy cell))
+  var shown = "\nRound {ticket.round}, bundle {bundle.name}: {bundle.ballots.with_noun("ballot")}\n"
+  shown.add(wording.indented_table(rows, [:left, :right]))
+  if ticket.round == 1 {
+    for line in invalid { shown.add("  {line}\n") }
+  }
+
+  io.write_stdout(shown)
+  loop {
+    io.write_stdout("Post this tally? (yes, no or quit) ")
+    typed = io.read_stdin_line(system.no_limit) else return :quit
+    if read_answer(typed) is some(answer) { return answer }
+  }
+}
+
+fn read_answer(typed: [u8]) -> Answer? {
+  match typed.utf8_lossy().trim().lower_ascii() {
+    "y" | "yes" => :yes
+    "n" | "no" => :no
+    "q" | "quit" => :quit
+    else => none
+  }
+}
+
+fn Teller.post(self, claimed_in: Count, ticket: Ticket, counted: Tally) {
+  after = @folder.update((edit now) => {
+    check_same_election(now, claimed_in)
+    now.post(ticket, counted)
+    copy now
+  }) catch Refusal(reason) {
+    if reason is :does_not_add_up { fail Problem { message: reason.message } }
+    return say("Not counted: {reason.message}.")
+  }
+
+  say("Posted.")
+  if after.rounds.size == ticket.round {
+    cast = after.election.cast.with_noun("ballot")
+    say("That was the last bundle of round {ticket.round}. Its totals account for the {cast} cast.")
+    if after.has_open_round() { say(wording.headline(after)) }
+  }
+}
+
+fn Teller.give_back(self, claimed_in: Count, ticket: Ticket, reason: Lapse) {
+  _ = @folder.update((edit now) => {
+    check_same_election(now, claimed_in)
+    now.release(ticket, reason)
+  })
+
+  say("Not posted. The bundle is left for another teller.")
+}
+
+// Someone may have removed the folder and opened a new count there, with the same ticket numbers.
+fn check_same_election(now: Count, claimed_in: Count) {
+  if now.election != claimed_in.election {
+    fail Problem { message: "the folder now holds a different count, so nothing was posted" }
+  }
+}
+
+fn say(line: Str) { io.write_stdout("{line}\n") }
