@@ -1,7 +1,8 @@
 // These tests run the real main on a simulated machine.
 import json
 import server/scenarios {
-  CommandResult, check_all_or_nothing, check_concurrent, read_file, run_command, write_file,
+  CommandResult, HostProcess, becomes_true, start_command, check_all_or_nothing, check_concurrent,
+  read_file, run_command, write_file,
 }
 
 // Cy goes out first, and Bo then overtakes Ann.
@@ -147,5 +148,38 @@ test "a sealed bundle that has been altered isn't counted" with scenarios {
   with_count(() => {
     write_file("count/sealed/east", east.replace("Cy > Bo", "Ann"))
     expect tell("Pat", "y") == refusal("count/sealed/east has changed since it was sealed")
+  })
+}
+
+fn start_teller(name: Str) -> HostProcess { start_command("tell count --as {name}") }
+
+fn expect_output(process: HostProcess, text: Str) {
+  expect becomes_true(100ms, () => process.stdout().contains(text))
+}
+
+// Starts a teller, who stays at the prompt for this bundle.
+fn teller_at(name: Str, round: Int, bundle: Str) -> HostProcess {
+  process = start_teller(name)
+  expect_output(process, "Round {round}, bundle {bundle}")
+  process
+}
+
+test "tellers who are there at once get different bundles" with scenarios {
+  with_count(() => {
+    pat = teller_at("Pat", 1, "east")
+    expect tell("Sam", "y").stdout.contains("Round 1, bundle west")
+    expect saved_count().dropped.is_empty()
+    pat.type_text("y\n")
+    expect_output(pat, "That was the last bundle of round 1")
+  })
+}
+
+test "the bundle of a teller who has died goes to the next" with scenarios {
+  with_count(() => {
+    pat = teller_at("Pat", 1, "east")
+    pat.signal(each(:kill, :int, :hup))
+    expect pat.wait_for_exit(1s) is not none
+    _ = teller_at(each("Sam", "Pat"), 1, "east")
+    expect saved_count().lapsed.map(entry => entry.reason) == [:left]
   })
 }

@@ -1,10 +1,12 @@
 // The folder that a count's processes share.
 //
 //     count.json   the Count, which is replaced whole, by a rename, while the folder is locked
+//     claims.lock  an empty file. A teller locks byte N of it for as long as they have ticket N
 //     sealed/      a copy of each bundle, which never changes
 import io
 import json
-import ./count { Count }
+import system { Disk }
+import ./count { Count, Ticket }
 import ./election { Bundle }
 import ./problem { Problem }
 
@@ -13,6 +15,7 @@ pub type Store { top: Path }
 pub fn Store.new(top: Path) -> Store { Store { top } }
 
 fn Store.count_file(self) -> Path { "{@top}/count.json" }
+fn Store.claims_file(self) -> Path { "{@top}/claims.lock" }
 fn Store.sealed_file(self, name: Str) -> Path { "{@top}/sealed/{name}" }
 
 // The kernel releases the lock however this process ends, so it's never left stale.
@@ -28,6 +31,7 @@ pub fn Store.create(self, new: Count, contents: [Text]) {
 
   io.make_folders("{@top}/sealed")
   for at, bundle in new.election.bundles { io.save(@sealed_file(bundle.name), contents[at]) }
+  io.save(@claims_file(), "")
   @save(new)  // This comes last, so that a crash leaves no count that lacks a bundle.
 }
 
@@ -49,6 +53,49 @@ pub fn Store.update<R: Owned, E>(self, change: fn(edit Count) -> R fails E) -> R
   outcome = change(edit now)
   if now != was { @save(now) }
   outcome
+}
+
+// A ticket, and the count as it was when that was issued. While a Hold is alive, other processes
+// can see that its teller is still there. The kernel ends that when it's dropped, or the process
+// dies.
+pub type Hold { pub readonly ticket: Ticket, pub readonly state: Count, lock: io.File }
+
+// `idle` has the count, which has no bundle for this teller.
+pub type Offer = claimed(Hold) | idle(Count)
+
+// Takes back the bundles of any tellers who have gone, and then lets `choose` claim one.
+pub fn Store.claim_bundle(self, choose: fn(edit Count) -> Ticket?) -> Offer {
+  _lock = @lock()
+  was = @load()
+  var state = copy was
+  for abandoned in @abandoned_tickets(was) { _ = state.release(abandoned, :left) }
+  chosen = choose(edit state)
+  if state != was { @save(state) }
+  ticket = chosen else return :idle(state)
+
+  // The folder is still locked, so nobody can see the ticket before its byte is locked too.
+  lock = io.open_to_write(@claims_file(), create: false)
+  if Disk.lock(lock.handle, ticket.number, 1, :exclusive) is :failed(reason) {
+    fail lock.error(reason)
+  }
+
+  :claimed(Hold { ticket, state, lock })
+}
+
+// The folder has to be locked, or a teller who has just posted would seem to have gone.
+fn Store.abandoned_tickets(self, state: Count) -> List<Ticket> {
+  claims = io.open(@claims_file())
+  var abandoned = List<Ticket>()
+  for slot in state.slots {
+    :claimed(ticket) = slot else continue
+    match Disk.is_locked(claims.handle, ticket.number, 1) {
+      :locked => {}
+      :unlocked => abandoned.push(ticket)
+      :failed(reason) => fail claims.error(reason)
+    }
+  }
+
+  abandoned
 }
 
 pub fn Store.read_bundle(self, bundle: Bundle) -> Text {

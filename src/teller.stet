@@ -5,7 +5,7 @@ import ./count { Count, Lapse, Refusal, Ticket }
 import ./election { Name }
 import ./papers { InvalidLine }
 import ./problem { Problem }
-import ./store { Store }
+import ./store { Hold, Store }
 import ./tally { Tally }
 import ./wording
 
@@ -18,13 +18,10 @@ type Teller { folder: Store, name: Name, disputed: Set<(Size, Size)> = Set() }
 pub fn work(folder: Store, name: Name) {
   var teller = Teller { folder, name }
   loop {
-    (state, claimed) = folder.update((edit now) => {
-      ticket = teller.claim_next(edit now)
-      (copy now, ticket)
-    })
-
-    ticket = claimed else return say(wording.headline(state))
-    if teller.count_bundle(state, ticket) is :quit { return }
+    match folder.claim_bundle((edit state) => teller.claim_next(edit state)) {
+      :claimed(hold) => if teller.count_bundle(hold) is :quit { return }
+      :idle(state) => return say(wording.headline(state))
+    }
   }
 }
 
@@ -37,9 +34,10 @@ fn Teller.claim_next(self, edit state: Count) -> Ticket? {
   none
 }
 
-// `state` is the count as it was when the ticket was issued. Nothing is locked meanwhile, so the
-// teller may take as long as they like.
-fn Teller.count_bundle(edit self, state: Count, ticket: Ticket) -> Answer {
+// The folder isn't locked meanwhile, so the teller may take as long as they like.
+fn Teller.count_bundle(edit self, hold: Hold) -> Answer {
+  state = hold.state
+  ticket = hold.ticket
   poll = state.election
   bundle = poll.bundles[ticket.bundle]
   found = papers.read(@folder.read_bundle(bundle), poll.candidates)
@@ -47,12 +45,12 @@ fn Teller.count_bundle(edit self, state: Count, ticket: Ticket) -> Answer {
 
   answer = confirm(state, ticket, counted, found.invalid_lines)
   match answer {
-    :yes => @post(state, ticket, counted)
+    :yes => @post(hold, counted)
     :no => {
       @disputed.add((ticket.round, ticket.bundle))
-      @give_back(state, ticket, :disputed)
+      @give_back(hold, :disputed)
     }
-    :quit => @give_back(state, ticket, :left)
+    :quit => @give_back(hold, :left)
   }
 
   answer
@@ -86,9 +84,10 @@ fn read_answer(typed: [u8]) -> Answer? {
   }
 }
 
-fn Teller.post(self, claimed_in: Count, ticket: Ticket, counted: Tally) {
+fn Teller.post(self, hold: Hold, counted: Tally) {
+  ticket = hold.ticket
   after = @folder.update((edit now) => {
-    check_same_election(now, claimed_in)
+    check_same_election(now, hold.state)
     now.post(ticket, counted)
     copy now
   }) catch Refusal(reason) {
@@ -104,10 +103,10 @@ fn Teller.post(self, claimed_in: Count, ticket: Ticket, counted: Tally) {
   }
 }
 
-fn Teller.give_back(self, claimed_in: Count, ticket: Ticket, reason: Lapse) {
+fn Teller.give_back(self, hold: Hold, reason: Lapse) {
   _ = @folder.update((edit now) => {
-    check_same_election(now, claimed_in)
-    now.release(ticket, reason)
+    check_same_election(now, hold.state)
+    now.release(hold.ticket, reason)
   })
 
   say("Not posted. The bundle is left for another teller.")
