@@ -107,6 +107,8 @@ pub fn Count.verdict(self) -> Verdict? {
 
 pub fn Count.has_open_round(self) -> Bool { @rounds.size == @dropped.size }
 
+pub fn Count.is_over(self) -> Bool { @verdict() is some(:elected(_) | :no_votes) }
+
 // The number of the open round, or of the one that would be opened next.
 pub fn Count.round_number(self) -> Int { @rounds.size + 1 }
 

@@ -1,8 +1,8 @@
 // These tests run the real main on a simulated machine.
 import json
 import server/scenarios {
-  CommandResult, HostProcess, becomes_true, start_command, check_all_or_nothing, check_concurrent,
-  read_file, run_command, write_file,
+  CommandResult, HostProcess, wait, remove_file, becomes_true, start_command, check_all_or_nothing,
+  check_concurrent, read_file, run_command, write_file,
 }
 
 // Cy goes out first, and Bo then overtakes Ann.
@@ -136,7 +136,9 @@ test "nothing but yes posts a tally" with scenarios {
 
 test "a disputed bundle is left for another teller" with scenarios {
   with_count(() => {
-    _ = tell("Pat", "n y")
+    pat = start_teller("Pat")
+    pat.type_text("n\ny\n")
+    expect_output(pat, "Waiting for other tellers")
     _ = tell("Sam", "y")
     state = saved_count()
     expect state.rounds[0].postings.map(posting => posting.teller) == ["Sam", "Pat"]
@@ -167,10 +169,17 @@ fn teller_at(name: Str, round: Int, bundle: Str) -> HostProcess {
 test "tellers who are there at once get different bundles" with scenarios {
   with_count(() => {
     pat = teller_at("Pat", 1, "east")
-    expect tell("Sam", "y").stdout.contains("Round 1, bundle west")
+    sam = teller_at("Sam", 1, "west")
+    sam.type_text("y\n")
+    expect_output(sam, "Waiting for other tellers to finish round 1.")
     expect saved_count().dropped.is_empty()
     pat.type_text("y\n")
     expect_output(pat, "That was the last bundle of round 1")
+    for process in [pat, sam] { expect_output(process, "Round 2, bundle") }
+    for process in [pat, sam] { process.type_text("y\n") }
+    for process in [pat, sam] {
+      expect process.wait_for_exit(100ms) == 0 and process.stdout().ends_with("Bo is elected.\n")
+    }
   })
 }
 
@@ -181,5 +190,39 @@ test "the bundle of a teller who has died goes to the next" with scenarios {
     expect pat.wait_for_exit(1s) is not none
     _ = teller_at(each("Sam", "Pat"), 1, "east")
     expect saved_count().lapsed.map(entry => entry.reason) == [:left]
+  })
+}
+
+test "a teller who is waiting takes over from one who dies" with scenarios {
+  with_count(() => {
+    pat = teller_at("Pat", 1, "east")
+    sam = teller_at("Sam", 1, "west")
+    sam.type_text("y\n")
+    wait(1h)
+    expect sam.stdout().count("Waiting") == 1 and saved_count().lapsed.is_empty()
+    pat.signal(:kill)
+    expect becomes_true(3s, () => sam.stdout().contains("Round 1, bundle east"))
+  })
+}
+
+test "at a terminal, an answer that's typed before the tally is shown doesn't count"
+    with scenarios {
+  with_count(() => {
+    pat = start_command("tell count --as Pat", has_terminal: true)
+    wait(1s)
+    pat.type_text("y\ny\n")
+    wait(1s)
+    expect saved_count().slots is [:posted(_), :claimed(_)]
+  })
+}
+
+test "a tally isn't posted to another count that has taken the folder's place" with scenarios {
+  with_count(() => {
+    pat = teller_at("Pat", 1, "east")
+    remove_file("count/count.json")
+    _ = run_command(open_command.replace("-c Ann -c Bo", "-c Bo -c Ann"))
+    _ = teller_at("Pat", 1, "east")
+    pat.type_text("y\n")
+    expect pat.wait_for_exit(1s) == 1 and pat.stderr().contains("a different count")
   })
 }

@@ -6,6 +6,7 @@
 import io
 import json
 import system { Disk }
+import ./changes { Changes }
 import ./count { Count, Ticket }
 import ./election { Bundle }
 import ./problem { Problem }
@@ -44,6 +45,8 @@ pub fn Store.load(self) -> Count {
     fail Problem { message: "{@count_file().display()} is damaged: {e}" }
   }
 }
+
+pub fn Store.watch(self) -> Changes { Changes.watch(@top) }
 
 // Changes the count while other processes wait. If `change` fails, nothing is saved.
 pub fn Store.update<R: Owned, E>(self, change: fn(edit Count) -> R fails E) -> R {

@@ -1,6 +1,7 @@
 // A teller's process: claim a bundle, tally it, ask for confirmation, post the result, and repeat.
 import io
 import system
+import tasks
 import ./count { Count, Lapse, Refusal, Ticket }
 import ./election { Name }
 import ./papers { InvalidLine }
@@ -15,14 +16,29 @@ pub type Answer = yes | no | quit
 // left for someone else.
 type Teller { folder: Store, name: Name, disputed: Set<(Size, Size)> = Set() }
 
+// Returns when the count is over, or the teller quits.
 pub fn work(folder: Store, name: Name) {
-  var teller = Teller { folder, name }
+  var teller = Teller { folder, name }, activity = folder.watch(), last_notice = ""
   loop {
     match folder.claim_bundle((edit state) => teller.claim_next(edit state)) {
-      :claimed(hold) => if teller.count_bundle(hold) is :quit { return }
-      :idle(state) => return say(wording.headline(state))
+      :claimed(hold) => {
+        if teller.count_bundle(hold) is :quit { return }
+        last_notice = ""
+      }
+      :idle(state) => {
+        notice = idle_notice(state)
+        if notice != last_notice { say(notice) }
+        if state.is_over() { return }
+        last_notice = notice
+        activity.wait()
+      }
     }
   }
+}
+
+fn idle_notice(state: Count) -> Text {
+  if not state.has_open_round() { return wording.headline(state) }
+  "Waiting for other tellers to finish round {state.round_number()}."
 }
 
 fn Teller.claim_next(self, edit state: Count) -> Ticket? {
@@ -67,12 +83,21 @@ pub fn confirm(state: Count, ticket: Ticket, counted: Tally, invalid: [InvalidLi
     for line in invalid { shown.add("  {line}\n") }
   }
 
+  discard_typed_ahead()
   io.write_stdout(shown)
   loop {
     io.write_stdout("Post this tally? (yes, no or quit) ")
     typed = io.read_stdin_line(system.no_limit) else return :quit
     if read_answer(typed) is some(answer) { return answer }
   }
+}
+
+// A "y" that was typed during a wait mustn't confirm a tally that its teller hasn't seen. Answers
+// from a pipe or a file are meant for what's to come, so they're kept. The time limit has to be
+// long enough for a busy machine to begin the read, and short enough that nobody notices.
+fn discard_typed_ahead() {
+  if not Terminal.is_terminal(:input) { return }
+  while tasks.limit_waits(50ms, () => Stdin.read(4096)) is :ok(_) {}
 }
 
 fn read_answer(typed: [u8]) -> Answer? {
