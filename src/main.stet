@@ -4,6 +4,7 @@ import io
 import system
 import ./count { Count }
 import ./election { Bundle, Election, Name, SetupError }
+import ./oversight
 import ./papers
 import ./problem { Problem }
 import ./sheet
@@ -14,6 +15,9 @@ import ./teller
 type Command =
   | open(folder: cli.File, bundles: Files, Open)  // start a count, and seal its bundles
   | tell(folder: cli.File, Tell)                  // join a count as a teller
+  | status(folder: cli.File)                      // show who has each bundle
+  | reassign(folder: cli.File, bundle: Text)      // take a bundle back from its teller
+  | decide(folder: cli.File, Decide)              // give the chair's ruling on a tie
   | sheet(folder: cli.File)                       // print the observers' sheet
 
 data Open {
@@ -25,12 +29,17 @@ data Tell {
   name: Name,  // your name, for the sheet
 }
 
+data Decide {
+  loser: Text,  // the tied candidate who is eliminated
+}
+
 type Files = List<cli.File> where it.size > 0
 type Names = List<Name> where it.size > 0, "is needed"
 
 Command is cli.Cli
 Open is cli.Cli { candidates as "-c --candidate NAME", cast as "--cast N" }
 Tell is cli.Cli { name as "--as NAME" }
+Decide is cli.Cli { loser as "--drop NAME" }
 
 fn open_count(folder: Store, files: [cli.File], options: Open) {
   var bundles = List<Bundle>(), contents = List<Text>(), warnings = ""
@@ -57,6 +66,11 @@ fn run(command: Command) {
   match command {
     :open(folder, files, options) => open_count(Store.new(folder.path()), files, options)
     :tell(folder, options) => teller.work(Store.new(folder.path()), options.name)
+    :status(folder) => io.write_stdout(oversight.status(Store.new(folder.path())))
+    :reassign(folder, bundle) =>
+      io.write_stdout(oversight.reassign(Store.new(folder.path()), bundle))
+    :decide(folder, ruling) =>
+      io.write_stdout(oversight.decide(Store.new(folder.path()), ruling.loser))
     :sheet(folder) => io.write_stdout(sheet.write(Store.new(folder.path()).load()))
   }
 }

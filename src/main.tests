@@ -226,3 +226,73 @@ test "a tally isn't posted to another count that has taken the folder's place" w
     expect pat.wait_for_exit(1s) == 1 and pat.stderr().contains("a different count")
   })
 }
+
+test "status shows who has each bundle" with scenarios {
+  with_count(() => {
+    _ = tell("Sam", "y")
+    before = "Round 1 is open.\n  east  6 ballots  posted by Sam\n  west  7 ballots  "
+    expect run_command("status count").stdout == "{before}waiting for a teller\n"
+    pat = teller_at("Pat", 1, "west")
+    expect run_command("status count").stdout == "{before}being counted by Pat\n"
+    pat.signal(:kill)
+    _ = pat.wait_for_exit(1s)
+    expect run_command("status count").stdout == "{before}waiting for a teller, as Pat has left\n"
+  })
+}
+
+test "a reassigned teller's late result isn't counted, in that round or the next" with scenarios {
+  with_count(() => {
+    pat = teller_at("Pat", 1, "east")
+    expect run_command("reassign count east") == CommandResult {
+      stdout: "Pat's claim on east is void. The bundle is waiting for a teller.\n",
+    }
+
+    (answers, reason) = each(
+      ("", "the claim has been reassigned"),
+      ("y", "the claim has been reassigned"),
+      ("y y", "the claim is from an earlier round"),
+    )
+    _ = tell("Sam", answers)
+    pat.type_text("y\n")
+    expect_output(pat, "Not counted: {reason}.\n")
+    expect not (read_file("count/count.json") else "").contains(`"teller":"Pat","tally"`)
+    expect answers == ""
+      or (read_file("count/count.json") else "").contains(`"teller":"Sam","tally"`)
+  })
+}
+
+test "only a bundle that's being counted can be reassigned" with scenarios {
+  with_count(() => {
+    _ = tell("Sam", "y")
+    name = each("east", "west")
+    expect run_command("reassign count {name}") == refusal("nobody is counting {name}")
+    expect run_command("reassign count north") == refusal("no bundle is named north")
+  })
+}
+
+// A count of one bundle, in which Bo and Cy tie for last place.
+fn with_tie(scene: fn()) {
+  with_bundles(() => {
+    write_file("all", "Ann\nAnn\nAnn\nBo > Cy\nBo > Cy\nCy > Ann\nCy\n")
+    expect run_command("open count --cast 7 -c Ann -c Bo -c Cy all").exit_code == 0
+    scene()
+  })
+}
+
+test "tellers wait for the chair to break a tie" with scenarios {
+  with_tie(() => {
+    pat = teller_at("Pat", 1, "all")
+    expect run_command("decide count --drop Bo") == refusal("there's no tie to decide")
+    pat.type_text("y\ny\n")
+    expect_output(pat, "Bo and Cy are tied for last place. The chair of the meeting decides.\n")
+    expect pat.wait_for_exit(1h) is none
+
+    expect run_command("decide count --drop Ann") == refusal("the tie is between Bo and Cy")
+    expect run_command("decide count --drop Di") == refusal("no candidate is named Di")
+    (loser, winner) = each(("Bo", "Cy"), ("Cy", "Ann"))
+    expect run_command("decide count --drop {loser}")
+      == CommandResult { stdout: "{loser} is eliminated. Round 2 is open.\n" }
+    expect pat.wait_for_exit(1s) == 0
+    expect run_command("status count").stdout == "{winner} is elected.\n"
+  })
+}

@@ -85,6 +85,15 @@ pub fn Store.claim_bundle(self, choose: fn(edit Count) -> Ticket?) -> Offer {
   :claimed(Hold { ticket, state, lock })
 }
 
+// Returns the count, and those of its tickets whose tellers have gone. It only has to read the
+// folder.
+pub fn Store.inspect(self) -> (Count, List<Ticket>) {
+  _lock = io.lock("{@top}/", shared: true)
+  state = @load()
+  abandoned = @abandoned_tickets(state)
+  (state, abandoned)
+}
+
 // The folder has to be locked, or a teller who has just posted would seem to have gone.
 fn Store.abandoned_tickets(self, state: Count) -> List<Ticket> {
   claims = io.open(@claims_file())
