@@ -230,13 +230,15 @@ test "a tally isn't posted to another count that has taken the folder's place" w
 test "status shows who has each bundle" with scenarios {
   with_count(() => {
     _ = tell("Sam", "y")
+    left = "  Bundle west: Sam left without posting.\n"
     before = "Round 1 is open.\n  east  6 ballots  posted by Sam\n  west  7 ballots  "
-    expect run_command("status count").stdout == "{before}waiting for a teller\n"
+    expect run_command("status count").stdout == "{before}waiting for a teller\n{left}"
     pat = teller_at("Pat", 1, "west")
-    expect run_command("status count").stdout == "{before}being counted by Pat\n"
+    expect run_command("status count").stdout == "{before}being counted by Pat\n{left}"
     pat.signal(:kill)
     _ = pat.wait_for_exit(1s)
-    expect run_command("status count").stdout == "{before}waiting for a teller, as Pat has left\n"
+    expect run_command("status count").stdout
+      == "{before}waiting for a teller, as Pat has left\n{left}"
   })
 }
 
@@ -294,5 +296,69 @@ test "tellers wait for the chair to break a tie" with scenarios {
       == CommandResult { stdout: "{loser} is eliminated. Round 2 is open.\n" }
     expect pat.wait_for_exit(1s) == 0
     expect run_command("status count").stdout == "{winner} is elected.\n"
+  })
+}
+
+test "the sheet traces every transfer to its bundle and teller" with scenarios {
+  with_count(() => {
+    _ = tell("Pat", "y q")
+    _ = tell("Sam", "y y y")
+    rounds = """
+
+      Round 1
+        Ann          5
+        Bo           4
+        Cy           3
+        (exhausted)  0
+        (invalid)    1
+
+        Bundle  Teller  First choices
+        east    Pat     Ann 2; Bo 1; Cy 2; (invalid) 1
+        west    Sam     Ann 3; Bo 3; Cy 1
+
+        Bundle west: Pat left without posting.
+        Reconciled by Sam: 12 votes + 0 exhausted + 1 invalid = 13 cast.
+        Cy has the fewest votes, and is eliminated.
+
+      Round 2
+                     Before  Transfer  After
+        Ann               5         0      5
+        Bo                4        +2      6
+        Cy                3        -3      0
+        (exhausted)       0        +1      1
+        (invalid)         1         0      1
+
+        Bundle  Teller  From Cy to
+        east    Sam     Bo 2
+        west    Sam     (exhausted) 1
+
+        Reconciled by Sam: 11 votes + 1 exhausted + 1 invalid = 13 cast.
+        Bo is elected, with 6 of the 11 votes in play.
+
+      """
+    expect run_command("sheet count").stdout.cut_text("{election.fingerprint(west)}\n").1 == rounds
+  })
+}
+
+test "the sheet shows a tie, and then the chair's ruling" with scenarios {
+  with_tie(() => {
+    teller_at("Pat", 1, "all").type_text("y\n")
+    wait(1s)
+    tied = run_command("sheet count").stdout
+    expect tied.ends_with(
+      "  Bo and Cy are tied for last place. The chair of the meeting decides.\n"
+    )
+    _ = run_command("decide count --drop bo")
+    expect run_command("sheet count").stdout == "{tied}  By the chair's ruling, Bo is eliminated.\n"
+  })
+}
+
+test "nobody is elected without a valid ballot" with scenarios {
+  with_bundles(() => {
+    (ballots, cast) = each(("", 0), ("-\nDi\n", 2))
+    write_file("all", ballots)
+    _ = run_command("open count --cast {cast} {each("-c Ann", "-c Ann -c Bo")} all")
+    expect tell("Pat", "y").stdout.ends_with("No ballot is valid, so nobody is elected.\n")
+    expect run_command("sheet count").stdout.ends_with("so nobody is elected.\n")
   })
 }

@@ -21,7 +21,9 @@ pub fn status(folder: Store) -> Text {
     rows.push([bundle.name, bundle.ballots.with_noun("ballot"), progress])
   }
 
-  headline + wording.indented_table(rows, [:left, :right])
+  headline
+    + wording.indented_table(rows, [:left, :right])
+    + wording.lapsed_claims(state, state.round_number())
 }
 
 // This is for a teller who has walked away, but whose process is still there.

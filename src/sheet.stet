@@ -1,9 +1,23 @@
-// The observers' sheet.
+// The observers' sheet. It shows only rounds that are over, so as a count goes on, its sheet is
+// only ever added to.
 import ./count { Count }
 import ./election { Election }
-import ./wording
+import ./reconcile { Round, transfers }
+import ./tally { Tally }
+import ./verdict { Verdict }
+import ./wording { indented_table }
 
-pub fn write(state: Count) -> Text { heading(state.election) }
+pub fn write(state: Count) -> Text {
+  var text = heading(state.election)
+  for at, round in state.rounds {
+    text.add(if at == 0 { first_round(state) } else { later_round(state, at) })
+    text.add(wording.lapsed_claims(state, at + 1))
+    text.add(reconciliation(state.election, round))
+    text.add(conclusion(state, at))
+  }
+
+  text
+}
 
 fn heading(poll: Election) -> Text {
   var rows: List<List<Text>> = [["Bundle", "Ballots", "SHA-256"]]
@@ -12,5 +26,75 @@ fn heading(poll: Election) -> Text {
   }
 
   "Candidates: {poll.candidates.join(", ")}\nBallots cast: {poll.cast.with_commas()}\n\n"
-    + wording.indented_table(rows, [:left, :right])
+    + indented_table(rows, [:left, :right])
+}
+
+fn first_round(state: Count) -> Text {
+  poll = state.election
+  round = state.rounds[0]
+  var bundles: List<List<Text>> = [["Bundle", "Teller", "First choices"]]
+  for at, posting in round.postings {
+    bundles.push([poll.bundles[at].name, posting.teller, nonempty_piles(poll, posting.tally)])
+  }
+
+  "\nRound 1\n{wording.tally_table(poll, round.totals, [])}\n{indented_table(bundles, [])}\n"
+}
+
+// `at` is the round's position in `state.rounds`.
+fn later_round(state: Count, at: Size) -> Text {
+  poll = state.election
+  previous = state.rounds[at - 1]
+  round = state.rounds[at]
+  loser = state.dropped[at - 1]
+
+  var totals: List<List<Text>> = [["", "Before", "Transfer", "After"]]
+  after = wording.piles(poll, round.totals, state.dropped[..at - 1])
+  for row, (label, had) in wording.piles(poll, previous.totals, state.dropped[..at - 1]) {
+    has = after[row].1
+    totals.push([label, had.with_commas(), signed(has - had), has.with_commas()])
+  }
+
+  var bundles: List<List<Text>> = [["Bundle", "Teller", "From {poll.candidates[loser]} to"]]
+  for bundle, posting in round.postings {
+    moved = transfers(previous.postings[bundle].tally, posting.tally, loser)
+      else panic("a tally is only posted if it follows from the last")
+    bundles.push([poll.bundles[bundle].name, posting.teller, nonempty_piles(poll, moved)])
+  }
+
+  "\nRound {at + 1}\n{indented_table(totals, [:left, :right, :right, :right])}\n"
+    + "{indented_table(bundles, [])}\n"
+}
+
+fn signed(change: Int) -> Text {
+  if change > 0 { "+{change.with_commas()}" } else { change.with_commas() }
+}
+
+// As in "Ann 2; (exhausted) 1".
+fn nonempty_piles(poll: Election, tally: Tally) -> Text {
+  parts = wording.piles(poll, tally, []).filter(((_, size)) => size > 0)
+  if parts.is_empty() { return "-" }
+  parts.map(((label, size)) => "{label} {size.with_commas()}").join("; ")
+}
+
+fn reconciliation(poll: Election, round: Round) -> Text {
+  totals = round.totals
+  "  Reconciled by {round.reconciled_by}: {totals.votes.sum().with_noun("vote")} "
+    + "+ {totals.exhausted.with_commas()} exhausted + {totals.invalid.with_commas()} invalid "
+    + "= {poll.cast.with_commas()} cast.\n"
+}
+
+fn conclusion(state: Count, at: Size) -> Text {
+  names = state.election.candidates
+  votes = state.rounds[at].totals.votes
+  match Verdict.of(votes, state.dropped[..at]) {
+    :elected(winner) => "  {names[winner]} is elected, with {votes[winner].with_commas()} of the "
+      + "{votes.sum().with_noun("vote")} in play.\n"
+    :weakest(loser) => "  {names[loser]} has the fewest votes, and is eliminated.\n"
+    :tied(group) => {
+      tie = "  {wording.tie(state.election, group)}\n"
+      loser = state.dropped.get(at) else return tie
+      "{tie}  By the chair's ruling, {names[loser]} is eliminated.\n"
+    }
+    :no_votes => "  {wording.no_votes}\n"
+  }
 }

@@ -75,10 +75,8 @@ fn Teller.count_bundle(edit self, hold: Hold) -> Answer {
 // Shows a tally, and asks whether to post it. The end of the input counts as quitting.
 pub fn confirm(state: Count, ticket: Ticket, counted: Tally, invalid: [InvalidLine]) -> Answer {
   bundle = state.election.bundles[ticket.bundle]
-  rows = wording.piles(state.election, counted, state.dropped)
-    .map(((label, size)) => [label, size.with_commas()].map(cell => copy cell))
   var shown = "\nRound {ticket.round}, bundle {bundle.name}: {bundle.ballots.with_noun("ballot")}\n"
-  shown.add(wording.indented_table(rows, [:left, :right]))
+  shown.add(wording.tally_table(state.election, counted, state.dropped))
   if ticket.round == 1 {
     for line in invalid { shown.add("  {line}\n") }
   }

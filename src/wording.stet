@@ -20,12 +20,36 @@ pub fn piles(poll: Election, tally: Tally, dropped: [Candidate]) -> List<(Text, 
   labeled
 }
 
+pub fn tally_table(poll: Election, tally: Tally, dropped: [Candidate]) -> Text {
+  var rows = List<List<Text>>()
+  for (label, size) in piles(poll, tally, dropped) { rows.push([label, size.with_commas()]) }
+  indented_table(rows, [:left, :right])
+}
+
+// A line for each of a round's claims that ended without a result.
+pub fn lapsed_claims(state: Count, round: Int) -> Text {
+  var lines = ""
+  for entry in state.lapsed {
+    if entry.ticket.round != round { continue }
+    bundle = state.election.bundles[entry.ticket.bundle]
+    lines.add("  Bundle {bundle.name}: {entry.ticket.teller} {entry.reason.description}.\n")
+  }
+
+  lines
+}
+
 // As in "Ann, Bo and Cy".
 pub fn name_list(poll: Election, group: [Candidate]) -> Text {
   names = group.map(candidate => poll.candidates[candidate])
   if names.size < 2 { return names.join("") }
   "{names[..names.size - 1].join(", ")} and {names[names.size - 1]}"
 }
+
+pub fn tie(poll: Election, group: [Candidate]) -> Text {
+  "{name_list(poll, group)} are tied for last place. The chair of the meeting decides."
+}
+
+pub const no_votes = "No ballot is valid, so nobody is elected."
 
 // Where the count stands, in a line.
 pub fn headline(state: Count) -> Text {
@@ -36,8 +60,8 @@ pub fn headline(state: Count) -> Text {
       "{names[loser]} is eliminated. Round {state.round_number()} is open."
     }
     some(:elected(winner)) => "{names[winner]} is elected."
-    some(:tied(group)) => "{name_list(state.election, group)} are tied for last place. The chair of the meeting decides."
-    some(:no_votes) => "No ballot is valid, so nobody is elected."
+    some(:tied(group)) => tie(state.election, group)
+    some(:no_votes) => no_votes
     some(:weakest(_)) => panic("the weakest candidate is dropped as the round ends")
   }
 }
