@@ -1,4 +1,5 @@
 import ./election { Bundle }
+import ./tally { Ballot }
 
 // Three candidates, and two bundles of five ballots.
 fn new_count() -> Count {
@@ -85,4 +86,124 @@ test "a tie stops the count until the chair drops one of those tied" {
   expect not count.break_tie(0)
   expect count.break_tie(1) and count.dropped == [1]
   expect not count.break_tie(2) and count.claim_bundle(0, "Pat")?.round == 2
+}
+
+// A count by hand, which shares no code with the real one: the loser's name is struck off every
+// paper, and a paper counts for the first name that's left on it.
+type HandCount { sheets: List<List<Size>>, standing: List<Size> = [0, 1, 2, 3] }
+
+fn HandCount.votes(self, candidate: Size) -> Size {
+  @sheets.count(sheet => sheet.first() == candidate)
+}
+
+fn HandCount.in_play(self) -> Size { @sheets.count(sheet => not sheet.is_empty()) }
+
+fn HandCount.weakest(self) -> List<Size> {
+  @standing.filter(one => @standing.all(other => @votes(one) <= @votes(other)))
+}
+
+fn HandCount.strike_off(edit self, loser: Size) {
+  for edit sheet in @sheets { sheet.retain(choice => choice != loser) }
+  @standing.retain(candidate => candidate != loser)
+}
+
+type Choice = Int where 0 <= it <= 3
+type BundleIndex = Int where 0 <= it <= 2
+
+// A paper with no choices is an invalid ballot.
+data Paper { bundle: BundleIndex, choices: List<Choice> }
+
+// `post` and `release` pick any ticket that was ever issued, counting back from the newest.
+type Step = take_on(BundleIndex) | post(u8) | release(u8) | rule(Choice)
+
+// Plays the tellers, and keeps its own record of which tickets are good and which bundles are in.
+type Meeting {
+  count: Count,
+  bundles: List<List<Ballot>>,
+  issued: List<(Ticket, Tally)> = [],
+  good: Set<Size> = Set(),
+  bundles_in: Size = 0,
+}
+
+fn Meeting.step(edit self, step: Step) {
+  match step {
+    :take_on(bundle) => {
+      ticket = @count.claim_bundle(bundle, "Pat") else return
+      _ = @good.add(@issued.size)
+      @issued.push((ticket, Tally.of(@bundles[bundle], 4, @count.dropped)))
+    }
+    :post(back) => {
+      at = Size.of(@issued.size - 1 - back % 4) else return
+      (ticket, counted) = copy @issued[at]
+      was_counted = {
+        @count.post(ticket, counted)
+        true
+      } catch _ {
+        false
+      }
+
+      expect was_counted == @good.swap_remove(at)
+      if was_counted { @bundles_in += 1 }
+    }
+    :release(back) => {
+      at = Size.of(@issued.size - 1 - back % 4) else return
+      expect @count.release(@issued[at].0, :reassigned) == @good.swap_remove(at)
+    }
+    :rule(loser) => _ = @count.break_tie(loser)
+  }
+
+  expect @count.rounds.size == @bundles_in / 3
+}
+
+fn Meeting.finish(edit self) {
+  for at in @good.keys() { expect @count.release(@issued[at].0, :left) }
+  @good.clear()
+  for _round in 0..4 {
+    if @count.verdict() is some(:tied(group)) { @step(:rule(Choice(group[0]))) }
+    for bundle in 0..3 {
+      @step(:take_on(bundle))
+      @step(:post(0))
+    }
+  }
+}
+
+test "whatever the tellers do, the count agrees with one done by hand" (
+  cast: List<Paper>,
+  steps: List<Step>,
+) {
+  var bundles: List<List<Ballot>> = [[], [], []], hand = HandCount { sheets: [] }
+  for paper in cast {
+    var choices = List<Size>()
+    for choice in paper.choices { _ = choices.push_unique(choice) }
+    bundles[paper.bundle].push(if choices.is_empty() { :invalid } else { :ranked(choices) })
+    if not choices.is_empty() { hand.sheets.push(choices) }
+  }
+
+  listed =
+    List.filled_by(3, at => Bundle { name: Name("b{at}"), ballots: bundles[at].size, sha256: "" })
+  poll = Election.new(["Ann", "Bo", "Cy", "Di"], listed, cast.size)
+  var meeting = Meeting { count: Count.new(poll), bundles }
+  for step in steps { meeting.step(step) }
+  meeting.finish()
+
+  count = meeting.count
+  for at, round in count.rounds {
+    expect round.totals == Tally {
+      votes: List.filled_by(4, candidate => hand.votes(candidate)),
+      exhausted: hand.sheets.size - hand.in_play(),
+      invalid: cast.size - hand.sheets.size,
+    }
+
+    winner = hand.standing.first_where(candidate => 2 * hand.votes(candidate) > hand.in_play())
+    if count.dropped.get(at) is some(loser) {
+      expect winner is none and hand.in_play() > 0 and hand.weakest().has(loser)
+      hand.strike_off(loser)
+    } else if winner is some(chosen) {
+      expect count.verdict() == :elected(chosen)
+    } else {
+      expect count.verdict() == :no_votes and hand.in_play() == 0
+    }
+  }
+
+  expect count.is_over()
 }
