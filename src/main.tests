@@ -1,9 +1,11 @@
 // These tests run the real main on a simulated machine.
 import json
+import tasks
 import server/scenarios {
-  CommandResult, HostProcess, wait, remove_file, becomes_true, start_command, check_all_or_nothing,
-  check_concurrent, read_file, run_command, write_file,
+  CommandResult, HostProcess, power_loss, wait, remove_file, becomes_true, start_command,
+  check_all_or_nothing, check_concurrent, read_file, run_command, write_file,
 }
+import ./tally { Tally }
 
 // Cy goes out first, and Bo then overtakes Ann.
 const east = "Ann > Bo\nAnn\nBo > Ann\nCy > Bo\nCy > Bo > Ann\n-\n"
@@ -360,5 +362,75 @@ test "nobody is elected without a valid ballot" with scenarios {
     _ = run_command("open count --cast {cast} {each("-c Ann", "-c Ann -c Bo")} all")
     expect tell("Pat", "y").stdout.ends_with("No ballot is valid, so nobody is elected.\n")
     expect run_command("sheet count").stdout.ends_with("so nobody is elected.\n")
+  })
+}
+
+const always_yes = "y y y y y y"
+
+fn expect_right_result() {
+  state = saved_count()
+  expect state.rounds.map(round => round.totals) == [
+    Tally { votes: [5, 4, 3], invalid: 1 },
+    Tally { votes: [5, 6, 0], exhausted: 1, invalid: 1 },
+  ]
+  expect state.verdict() == :elected(1)
+}
+
+fn bundles_posted(state: Count) -> Int {
+  2 * state.rounds.size + state.slots.count(slot => slot is :posted(_))
+}
+
+test "whatever fails, a posted tally is kept, and the next teller finishes the count"
+    with scenarios {
+  with_count(() => {
+    first = simulate(() => tell("Pat", "y y y"))
+    power_loss()
+    expect bundles_posted(saved_count()) >= first.stdout.count("Posted.")
+    expect tell("Sam", always_yes).exit_code == 0
+    expect_right_result()
+  })
+}
+
+test "tellers may work at once in any order, while their bundles are reassigned" with scenarios {
+  with_count(() => {
+    runs = simulate(only: [], () => {
+      tasks.map_index(4, at => match at {
+        0 => tell("Pat", always_yes)
+        1 => tell("Sam", always_yes)
+        2 => tell("Lee", always_yes)
+        else => {
+          _ = run_command("reassign count east")
+          run_command("reassign count west")
+        }
+      })
+    })
+
+    expect runs[..3].all(run => run.exit_code == 0 and run.stdout.ends_with("Bo is elected.\n"))
+    expect runs.sum(run => run.stdout.count("Posted.")) == 4
+    expect runs.sum(run => run.stdout.count("That was the last bundle")) == 2
+    expect_right_result()
+  })
+}
+
+// Leaves a count of `with_tie` waiting for the chair, with no teller present.
+fn reach_tie() {
+  pat = teller_at("Pat", 1, "all")
+  pat.type_text("y\n")
+  expect_output(pat, "tied")
+  pat.signal(:kill)
+  _ = pat.wait_for_exit(1s)
+}
+
+test "of two rulings on one tie, only one is taken" with scenarios {
+  with_tie(() => {
+    reach_tie()
+    check_concurrent("decide count --drop Bo", "decide count --drop Cy", reads: ["sheet count"])
+  })
+}
+
+test "whatever fails, a ruling is made whole or not at all" with scenarios {
+  with_tie(() => {
+    reach_tie()
+    check_all_or_nothing("decide count --drop Bo", reads: ["sheet count"])
   })
 }
