@@ -4,7 +4,7 @@ import json { Json }
 import ./election { Election, Name }
 import ./reconcile { Posting, Round, covers, covers_all, only_moves_from, transfers }
 import ./tally { Candidate, Tally }
-import ./verdict { Verdict, has_majority, is_last }
+import ./verdict { Verdict, has_majority, is_last, stops_count }
 
 // A teller's claim on one bundle, for one round. No two tickets of a count have the same number.
 pub data Ticket { number: Size, teller: Name, round: Size, bundle: Size }
@@ -44,7 +44,23 @@ pub type Count {
   // allow(slow-guard): it only loops over candidates, who are few.
   claim every at, loser in @dropped { is_last(loser, @rounds[at].totals.votes, @dropped[..at]) }
 
+  // Whoever has gone out never has a vote again, and only their ballots move in the next round.
+  // allow(slow-guard): it reads each posted number about once.
+  claim every at, round in @rounds {
+    every bundle, posting in round.postings {
+      follows(posting.tally, bundle, @rounds, @dropped[..at])
+    }
+  }
+
+  // The count never stops without a reason.
+  // allow(slow-guard): it only loops over candidates, who are few.
+  claim if @rounds.size > @dropped.size {
+    stops_count(@rounds[@dropped.size].totals.votes, @dropped)
+  }
+
   claim @slots.size == @election.bundles.size
+
+  // allow(slow-guard): it reads each posted number about once.
   claim every bundle, slot in @slots {
     match slot {
       :waiting => true
@@ -52,6 +68,7 @@ pub type Count {
         and ticket.round == @rounds.size + 1
         and ticket.number <= @tickets_issued
       :posted(posting) => covers(posting.tally, @election, bundle)
+        and follows(posting.tally, bundle, @rounds, @dropped)
     }
   }
 
@@ -100,6 +117,9 @@ pub fn Count.verdict(self) -> Verdict? {
   claim if result is some(:elected(winner)) {
     @rounds.size > @dropped.size and has_majority(winner, @rounds[@dropped.size].totals.votes)
   }
+
+  claim if result is some(:elected(winner)) { not @dropped.has(winner) }
+  claim result is not some(:weakest(_))
 
   if @has_open_round() { return none }
   Verdict.of(@rounds[@dropped.size].totals.votes, @dropped)
@@ -217,12 +237,16 @@ pub fn Count.break_tie(edit self, loser: Candidate) -> Bool {
 
 // Whether a bundle could have this tally in the open round.
 pub spec fn Count.is_possible(self, bundle: Int, tally: Tally) -> Bool {
-  covers(tally, @election, bundle)
-    and (every loser in @dropped { tally.votes[loser] == 0 })
-    and if @dropped.size > 0 {
-      last = @dropped.size - 1
-      only_moves_from(@rounds[last].postings[bundle].tally, tally, @dropped[last])
-    }
+  covers(tally, @election, bundle) and follows(tally, bundle, @rounds, @dropped)
+}
+
+// Whether a bundle's tally can come after the rounds in which these candidates were dropped.
+pub spec fn follows(tally: Tally, bundle: Int, rounds: [Round], dropped: [Candidate]) -> Bool {
+  last = dropped.size - 1
+  if last < 0 { return true }
+  before = rounds.get(last)?.postings.get(bundle) else return false
+  only_moves_from(before.tally, tally, dropped[last])
+    and every loser in dropped { tally.votes.get(loser) == 0 }
 }
 
 fn Count.adds_up(self, bundle: Size, tally: Tally) -> Bool {

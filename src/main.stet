@@ -11,6 +11,12 @@ import ./sheet
 import ./store { Store }
 import ./teller
 
+// A tally is only posted if it's the one that its teller has just been asked about, and said yes
+// to.
+claim before Count.post(_, ticket, counted) {
+  last teller.confirm(ticket: ticket, counted: counted) returned :yes
+}
+
 // Counts ranked ballots in rounds, with any number of tellers sharing one folder.
 type Command =
   | open(folder: cli.File, bundles: Files, Open)  // start a count, and seal its bundles

@@ -18,7 +18,18 @@ pub spec fn has_majority(candidate: Int, votes: [Size]) -> Bool {
   0 <= candidate < votes.size and votes[candidate] > votes.sum() - votes[candidate]
 }
 
+// Whether there are no votes, or a majority, or two candidates in last place.
+pub spec fn stops_count(votes: [Size], dropped: [Candidate]) -> Bool {
+  votes.sum() == 0
+    or (any leader in 0..votes.size { has_majority(leader, votes) })
+    or any one in 0..votes.size {
+      is_last(one, votes, dropped)
+        and any other in 0..votes.size { other != one and is_last(other, votes, dropped) }
+    }
+}
+
 pub fn Verdict.of(votes: [Size], dropped: [Candidate]) -> Verdict {
+  claim (result is not :weakest(_)) == stops_count(votes, dropped)
   claim (result is :no_votes) == (votes.sum() == 0)
   claim (result is :elected(_)) == any candidate in 0..votes.size { has_majority(candidate, votes) }
   claim if result is :elected(winner) { has_majority(winner, votes) }
