@@ -1,7 +1,64 @@
 #!/bin/sh
-# Runs the built program, $PROGRAM, in an empty folder.
+# Tries what the simulated machine can't: real processes, signals and kernel locks.
+# It runs the built program, $PROGRAM, in an empty folder.
 set -eu
 
-printf 'Ann > Bo\nBo\nAnn\n' > east
-"$PROGRAM" open count --cast 3 -c Ann -c Bo east
-"$PROGRAM" sheet count | grep -q "$(sha256sum east | cut -d' ' -f1)"
+started=""
+trap 'kill -KILL $started 2> /dev/null || true' EXIT
+
+# Waits up to 30 seconds for a file to have some text in it.
+await() {
+  for _ in $(seq 600); do
+    if grep -qF -- "$2" "$1" 2> /dev/null; then return; fi
+    sleep 0.05
+  done
+  echo "expected '$2' in $1, but got: $(cat "$1")"
+  exit 1
+}
+
+# Starts a teller who reads answers from the pipe NAME.in and prints to NAME.out.
+join() {
+  mkfifo "$1.in"
+  "$PROGRAM" tell count --as "$1" <> "$1.in" > "$1.out" &
+  started="$started $!"
+}
+
+printf 'Ann\nAnn > Bo\nBo > Cy\n-\n' > east
+printf 'Ann\nBo > Cy\nCy > Ann\nCy\n' > west
+"$PROGRAM" open count --cast 8 -c Ann -c Bo -c Cy east west
+
+join Pat && pat=$!
+await Pat.out 'Round 1, bundle east'
+join Sam && sam=$!
+await Sam.out 'Round 1, bundle west'
+join Lee && lee=$!
+await Lee.out 'Waiting for other tellers'
+
+# A teller who is killed loses their bundle to the one who is waiting.
+kill -KILL "$pat"
+await Lee.out 'Round 1, bundle east'
+
+# One who is only suspended keeps it until it's reassigned, and their late answer doesn't count.
+kill -STOP "$sam"
+"$PROGRAM" status count | grep -q 'being counted by Sam'
+"$PROGRAM" reassign count west
+printf 'y\ny\n' > Lee.in
+await Lee.out 'Bo and Cy are tied'
+kill -CONT "$sam"
+echo y > Sam.in
+await Sam.out 'Not counted: the claim is from an earlier round.'
+
+"$PROGRAM" decide count --drop Bo
+await Sam.out 'Round 2, bundle'
+await Lee.out 'Round 2, bundle'
+echo y > Sam.in
+echo y > Lee.in
+wait "$sam"
+wait "$lee"
+started=""
+
+"$PROGRAM" sheet count > sheet
+await sheet "$(sha256sum east | cut -d' ' -f1)"
+await sheet 'Bundle east: Pat left without posting.'
+await sheet 'Bundle west: Sam had the claim reassigned.'
+await sheet 'Cy is elected, with 4 of the 7 votes in play.'
