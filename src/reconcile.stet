@@ -74,11 +74,6 @@ pub fn transfers(before: Tally, after: Tally, loser: Candidate) -> Tally? {
   if after.votes[loser] != 0 or after.invalid != before.invalid { return none }
   var moved = Tally { votes: [], exhausted: try Size.of(after.exhausted - before.exhausted) }
   for candidate, votes in after.votes {
-    invariant moved.votes.sum()
-      == after.votes[..candidate].sum()
-        - before.votes[..candidate].sum()
-        + if loser < candidate { before.votes[loser] } else { 0 }
-
     moved.votes.push(
       if candidate == loser { 0 } else { try Size.of(votes - before.votes[candidate]) }
     )

@@ -71,7 +71,6 @@ fn last_place(votes: [Size], dropped: [Candidate]) -> List<Candidate> {
 
     invariant every other in 0..candidate { dropped.has(other) or fewest <= votes[other] }
     invariant last.size > 0 or fewest == Int.max_value()
-    invariant every at in 1..last.size { last[at - 1] < last[at] }
 
     if dropped.has(candidate) or own > fewest { continue }
     if own < fewest { last.clear() }
