@@ -4,7 +4,7 @@ import json { Json }
 import ./election { Election, Name }
 import ./reconcile { Posting, Round, covers, covers_all, only_moves_from, transfers }
 import ./tally { Candidate, Tally }
-import ./verdict { Verdict, has_majority, is_last, stops_count }
+import ./verdict { Verdict, ends_count, has_majority, is_last, stops_count }
 
 // A teller's claim on one bundle, for one round. No two tickets of a count have the same number.
 pub data Ticket { number: Size, teller: Name, round: Size, bundle: Size }
@@ -43,6 +43,10 @@ pub type Count {
   // Whoever went out was in last place.
   // allow(slow-guard): it only loops over candidates, who are few.
   claim every at, loser in @dropped { is_last(loser, @rounds[at].totals.votes, @dropped[..at]) }
+
+  // The count never goes on after someone has won, or when there's no vote to count.
+  // allow(slow-guard): it only loops over candidates, who are few.
+  claim every at, round in @rounds { at == @dropped.size or not ends_count(round.totals.votes) }
 
   // Whoever has gone out never has a vote again, and only their ballots move in the next round.
   // allow(slow-guard): it reads each posted number about once.
@@ -120,6 +124,15 @@ pub fn Count.verdict(self) -> Verdict? {
 
   claim if result is some(:elected(winner)) { not @dropped.has(winner) }
   claim result is not some(:weakest(_))
+
+  // Whoever has had a majority in any round is the winner.
+  claim every round in @rounds {
+    every leader in 0..@election.candidates.size {
+      if has_majority(leader, round.totals.votes) {
+        result is some(:elected(winner)) and winner == leader
+      }
+    }
+  }
 
   if @has_open_round() { return none }
   Verdict.of(@rounds[@dropped.size].totals.votes, @dropped)

@@ -434,3 +434,51 @@ test "whatever fails, a ruling is made whole or not at all" with scenarios {
     check_all_or_nothing("decide count --drop Bo", reads: ["sheet count"])
   })
 }
+
+// Edits count.json by hand, and expects every command to refuse it and leave it as it is.
+fn expect_edit_is_refused(from: Str, to: Str) {
+  saved = read_file("count/count.json") else panic("the count was opened")
+  expect saved.count(from) == 1
+  write_file("count/count.json", saved.replace(from, to))
+  for command in [
+    "status count",
+    "sheet count",
+    "tell count --as Lee",
+    "reassign count east",
+    "decide count --drop Bo",
+  ] {
+    shown = run_command(command)
+    expect shown.exit_code == 1 and shown.stderr.starts_with("tellers: count/count.json is damaged")
+  }
+
+  expect read_file("count/count.json") == saved.replace(from, to)
+}
+
+test "a saved count that goes on after someone has won is refused" with scenarios {
+  with_count(() => {
+    _ = tell("Pat", always_yes)
+    expect_edit_is_refused(`"dropped":[2]`, `"dropped":[2,0]`)
+  })
+}
+
+test "a saved count that goes on with no valid ballot is refused" with scenarios {
+  with_bundles(() => {
+    write_file("all", "-\n")
+    _ = run_command("open count --cast 1 -c Ann -c Bo all")
+    _ = tell("Pat", "y")
+    expect_edit_is_refused(`"dropped":[]`, `"dropped":[0]`)
+  })
+}
+
+// The first version saved this in round 2. It has a posted bundle, a claimed one, and a claim that
+// lapsed in each way.
+const half_done: [u8] = embed "golden/half-done.json"
+
+test "a count that an earlier version saved can be finished" with scenarios {
+  with_count(() => {
+    write_file("count/count.json", half_done)
+    expect tell("Lee", "y").stdout.ends_with("Bo is elected.\n")
+    expect_right_result()
+    expect saved_count().lapsed.map(entry => entry.reason) == [:disputed, :left, :reassigned, :left]
+  })
+}

@@ -18,14 +18,17 @@ pub spec fn has_majority(candidate: Int, votes: [Size]) -> Bool {
   0 <= candidate < votes.size and votes[candidate] > votes.sum() - votes[candidate]
 }
 
-// Whether there are no votes, or a majority, or two candidates in last place.
+// Whether there are no votes, or a majority.
+pub spec fn ends_count(votes: [Size]) -> Bool {
+  votes.sum() == 0 or any leader in 0..votes.size { has_majority(leader, votes) }
+}
+
+// Whether the count is over, or two candidates are in last place.
 pub spec fn stops_count(votes: [Size], dropped: [Candidate]) -> Bool {
-  votes.sum() == 0
-    or (any leader in 0..votes.size { has_majority(leader, votes) })
-    or any one in 0..votes.size {
-      is_last(one, votes, dropped)
-        and any other in 0..votes.size { other != one and is_last(other, votes, dropped) }
-    }
+  ends_count(votes) or any one in 0..votes.size {
+    is_last(one, votes, dropped)
+      and any other in 0..votes.size { other != one and is_last(other, votes, dropped) }
+  }
 }
 
 pub fn Verdict.of(votes: [Size], dropped: [Candidate]) -> Verdict {
