@@ -76,7 +76,17 @@ pub type Count {
     }
   }
 
-  claim every entry in @lapsed { entry.ticket.bundle < @slots.size }
+  // A claim that's recorded as lapsed can't be posted, and belongs to a round that was opened.
+  claim every entry in @lapsed {
+    entry.ticket.number <= @tickets_issued
+      and entry.ticket.bundle < @slots.size
+      and @slots[entry.ticket.bundle] != :claimed(entry.ticket)
+      and 1 <= entry.ticket.round <= @dropped.size + 1
+  }
+
+  // No claim vanishes: as many were issued as have lapsed, have been posted or are still held.
+  claim @tickets_issued
+    == @lapsed.size + @rounds.size * @slots.size + @slots.count(slot => slot is not :waiting)
 
   // A round doesn't stay open once its last bundle is in, and no bundle is out between rounds.
   claim any slot in @slots { slot is not :posted(_) }
@@ -94,6 +104,7 @@ pub type Count {
     @election == old @election
       and (old @rounds).is_prefix_of(@rounds)
       and (old @dropped).is_prefix_of(@dropped)
+      and (old @lapsed).is_prefix_of(@lapsed)
   }
 
 pub Count is Equal
@@ -163,7 +174,7 @@ pub spec fn Count.is_spent(self, ticket: Ticket) -> Bool {
 pub fn Count.claim_bundle(edit self, bundle: Size, teller: Name) -> Ticket? {
   require bundle < @slots.size
   claim (result is not none) == old (@rounds.size == @dropped.size and @slots[bundle] is :waiting)
-  claim @rounds == old @rounds and @dropped == old @dropped
+  claim @rounds == old @rounds and @dropped == old @dropped and @lapsed == old @lapsed
   claim match result {
     some(ticket) => ticket.teller == teller
       and ticket.number > old @tickets_issued
@@ -172,18 +183,21 @@ pub fn Count.claim_bundle(edit self, bundle: Size, teller: Name) -> Ticket? {
   }
 
   if not @has_open_round() or @slots[bundle] is not :waiting { return none }
-  @tickets_issued += 1
-  ticket = Ticket { number: @tickets_issued, teller, round: @round_number(), bundle }
+  ticket = Ticket { number: @tickets_issued + 1, teller, round: @round_number(), bundle }
+  @tickets_issued = ticket.number
   @slots[bundle] = :claimed(ticket)
   ticket
 }
 
-// Puts a bundle back for another teller. Returns false if the ticket no longer holds it.
+// Puts a bundle back for another teller, and records why. Returns false if the ticket no longer
+// holds it.
 pub fn Count.release(edit self, ticket: Ticket, reason: Lapse) -> Bool {
   claim result == (old self).is_current(ticket)
   claim @rounds == old @rounds and @dropped == old @dropped
   claim if result {
-    @is_spent(ticket) and @slots == (old @slots).with_item_at(ticket.bundle, :waiting)
+    @is_spent(ticket)
+      and @slots == (old @slots).with_item_at(ticket.bundle, :waiting)
+      and @lapsed == old @lapsed + [LapsedClaim { ticket, reason }]
   } else {
     self == old self
   }
@@ -200,6 +214,10 @@ pub fn Count.post(edit self, ticket: Ticket, tally: Tally) {
   claim succeeds == old (@is_current(ticket) and @is_possible(ticket.bundle, tally))
   claim if ticket.round != old @rounds.size + 1 or (old self).is_spent(ticket) { fails }
   claim if fails { self == old self } else { @is_spent(ticket) }
+  claim @lapsed == old @lapsed
+
+  // No claim is both counted and listed as lapsed.
+  claim if any entry in old @lapsed { entry.ticket == ticket } { fails }
 
   // The tally goes in its own bundle's place, and the round ends just when no other is outstanding.
   claim if succeeds {
@@ -239,7 +257,7 @@ pub fn Count.post(edit self, ticket: Ticket, tally: Tally) {
 // candidate is one of those tied.
 pub fn Count.break_tie(edit self, loser: Candidate) -> Bool {
   claim result == old (@verdict() is some(:tied(group)) and group.has(loser))
-  claim @rounds == old @rounds and @slots == old @slots
+  claim @rounds == old @rounds and @slots == old @slots and @lapsed == old @lapsed
   claim if result { @dropped == old @dropped + [loser] } else { self == old self }
 
   some(:tied(tied)) = @verdict() else return false

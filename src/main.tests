@@ -482,3 +482,54 @@ test "a count that an earlier version saved can be finished" with scenarios {
     expect saved_count().lapsed.map(entry => entry.reason) == [:disputed, :left, :reassigned, :left]
   })
 }
+
+test "a saved count is refused if a lapsed claim has been removed, hidden or revived"
+    with scenarios {
+  with_count(() => {
+    write_file("count/count.json", half_done)
+    (from, to) = each(
+      (`{"ticket":{"number":1,"teller":"Pat","round":1,"bundle":0},"reason":"disputed"},`, ""),
+      (`"number":1,"teller":"Pat","round":1`, `"number":1,"teller":"Pat","round":0`),
+      (`"number":1,"teller":"Pat","round":1`, `"number":1,"teller":"Pat","round":3`),
+      (`"claimed":{"number":7`, `"claimed":{"number":6`),
+      (`"ticket":{"number":6`, `"ticket":{"number":8`),
+    )
+    expect_edit_is_refused(from, to)
+  })
+}
+
+fn lapse_lines(shown: Str) -> List<Str> {
+  shown.lines().filter(line => line.starts_with("  Bundle ") and line.has(':'))
+}
+
+test "each lapsed claim is listed under its own round, to the end of the count" with scenarios {
+  with_count(() => {
+    _ = tell("Pat", "n q")
+    _ = tell("Sam", "y y n q")
+    _ = teller_at("Lee", 2, "east")
+    _ = run_command("reassign count east")
+    kim = teller_at("Kim", 2, "east")
+    kim.signal(:kill)
+    _ = kim.wait_for_exit(1s)
+    max = teller_at("Max", 2, "east")
+
+    first = [
+      "  Bundle east: Pat did not confirm the tally.",
+      "  Bundle west: Pat left without posting.",
+    ]
+    second = [
+      "  Bundle east: Sam did not confirm the tally.",
+      "  Bundle west: Sam left without posting.",
+      "  Bundle east: Lee had the claim reassigned.",
+      "  Bundle east: Kim left without posting.",
+    ]
+    expect lapse_lines(run_command("status count").stdout) == second
+    expect lapse_lines(run_command("sheet count").stdout) == first
+
+    max.type_text("y\ny\n")
+    expect max.wait_for_exit(1s) == 0
+    shown = run_command("sheet count").stdout
+    (before, after) = shown.cut_text("\nRound 2\n")
+    expect lapse_lines(before) == first and lapse_lines(after else "") == second
+  })
+}
