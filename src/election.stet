@@ -3,6 +3,7 @@ import codec
 import json { Json }
 import sha256
 import unicode
+import ./notation { key_of }
 import ./papers
 import ./tally { Candidate }
 
@@ -55,6 +56,11 @@ pub fn Election.new(candidates: [Name], bundles: [Bundle], cast: Size) -> Electi
     result.candidates == candidates and result.bundles == bundles and result.cast == cast
   }
 
+  // No name on a ballot could mean two candidates, and no two bundles share a sealed file.
+  claim if succeeds {
+    are_different(candidates) and are_different(bundles.map(bundle => bundle.name))
+  }
+
   if candidates.first_where(name => not papers.can_be_ranked(name)) is some(name) {
     fail SetupError.unusable_candidate(name)
   }
@@ -70,9 +76,22 @@ pub fn Election.new(candidates: [Name], bundles: [Bundle], cast: Size) -> Electi
   Election { candidates, bundles, cast }
 }
 
+spec fn are_different(names: [Name]) -> Bool {
+  every at, name in names {
+    every earlier in 0..at { key_of(names[earlier]) != key_of(name) }
+  }
+}
+
 fn first_repeat(names: [Name]) -> Name? {
+  claim if result is none { are_different(names) }
+
   var seen = Set<Text>()
-  for name in names {
+  for at, name in names {
+    invariant are_different(names[..at])
+    invariant every done in names[..at] {
+      any key in seen { key.bytes == key_of(done) }
+    }
+
     if not seen.add(unicode.name_key(name)) { return name }
   }
 

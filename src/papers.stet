@@ -1,5 +1,8 @@
 // Reads a bundle file, which has a line for each ballot paper, such as "Ann > Cy > Bo".
 import unicode
+import ./notation {
+  ballot_lines, invalid_positions, is_as_written, is_ballot, is_valid, key_of, means, trimmed,
+}
 import ./tally { Ballot, Candidate }
 
 pub table Flaw  | message: Str {
@@ -26,30 +29,97 @@ pub fn can_be_ranked(name: Str) -> Bool {
 }
 
 pub fn read(text: Str, candidates: [Text]) -> Papers {
-  var by_key = Map<Text, Candidate>(), papers = Papers {}
-  for candidate, name in candidates { by_key[unicode.name_key(name)] = candidate }
+  // Each ballot line gives one ballot, which is what's written there.
+  claim result.ballots.size == ballot_lines(text.lines()).size
+  claim every at, line in ballot_lines(text.lines()) { means(line, result.ballots[at], candidates) }
 
-  for index, untrimmed in text.lines() {
+  // The lines that it points out are just those of the invalid ballots.
+  claim result.invalid_lines.map(entry => entry.number - 1)
+    == invalid_positions(text.lines(), text.lines().size, candidates)
+
+  roll = Roll.new(candidates)
+  lines = text.lines()
+  var papers = Papers {}
+  for index, untrimmed in lines {
+    invariant papers.ballots.size == ballot_lines(lines[..index]).size
+    invariant every at, done in ballot_lines(lines[..index]) {
+      means(done, papers.ballots[at], candidates)
+    }
+
+    invariant papers.invalid_lines.map(entry => entry.number - 1)
+      == invalid_positions(lines, index, candidates)
+
     line = unicode.trim(untrimmed)
+    prove line.bytes == trimmed(untrimmed)
+    prove ballot_lines(lines[..index + 1])
+      == ballot_lines(lines[..index]) + if is_ballot(line) { [line.bytes] } else { [] }
     if line.is_empty() or line.starts_with("#") { continue }
-    ballot = Ballot.ranked(read_ranking(line, by_key)) catch flaw {
+    ballot = Ballot.ranked(roll.read_ranking(line)) catch flaw {
       papers.invalid_lines.push(InvalidLine { number: index + 1, flaw })
       :invalid
     }
 
+    prove means(line, ballot, candidates)
     papers.ballots.push(ballot)
   }
 
   papers
 }
 
-fn read_ranking(line: Str, by_key: Map<Text, Candidate>) -> List<Candidate> {
+// The candidates, by the keys of their names.
+type Roll { by_key: Map<Text, Candidate>, names: ProofOnly<List<Text>> }
+  claim every name in @names {
+    any key, _ in @by_key { key.bytes == key_of(name) }
+  }
+  claim every key, at in @by_key { at < @names.size and key.bytes == key_of(@names[at]) }
+
+fn Roll.new(names: [Text]) -> Roll {
+  claim result.names == names
+
+  var by_key = Map<Text, Candidate>()
+  for candidate, name in names {
+    invariant every done in names[..candidate] {
+      any key, _ in by_key { key.bytes == key_of(done) }
+    }
+
+    invariant every key, at in by_key { at < names.size and key.bytes == key_of(names[at]) }
+
+    by_key[unicode.name_key(name)] = candidate
+  }
+
+  Roll { by_key, names: proof_only(names) }
+}
+
+fn Roll.read_ranking(self, line: Str) -> List<Candidate> {
+  claim succeeds == is_valid(line, @names)
+  claim if succeeds { is_as_written(result, line, @names) }
+
   if line == blank_paper { fail Flaw.blank }
+  spec written = line.parts('>')
   var choices = List<Candidate>()
   for name in line.split('>') {
+    invariant choices.size <= written.size and _rest.remaining() == written[choices.size..]
+    invariant every rank, chosen in choices {
+      chosen < @names.size
+        and key_of(@names[chosen]) == key_of(written[rank])
+        and key_of(written[rank]).size > 0
+    }
+
+    invariant every rank, chosen in choices {
+      every known, at in @by_key {
+        if known.bytes == key_of(written[rank]) { at == chosen }
+      }
+    }
+
+    invariant every rank in 0..choices.size {
+      every higher in 0..rank { key_of(written[higher]) != key_of(written[rank]) }
+    }
+
     key = unicode.name_key(name)
+    prove choices.size < written.size and name.bytes == written[choices.size]
+    prove key.bytes == key_of(written[choices.size])
     if key.is_empty() { fail Flaw.skipped_rank }
-    choice = by_key.get(key) else fail Flaw.unknown_name
+    choice = @by_key.get(key) else fail Flaw.unknown_name
     if choices.has(choice) { fail Flaw.repeated_name }
     choices.push(choice)
   }

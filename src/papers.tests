@@ -31,3 +31,29 @@ test "whatever is written on a line, it's one ballot" (scribbles: List<Text>) {
   expect papers.ballots.size == scribbles.size
   expect papers.invalid_lines.size == papers.ballots.count(ballot => ballot is :invalid)
 }
+
+test "every line of up to four words is read as NOTES.md says" {
+  words: List<(Text, Candidate?)> = [
+    ("Ann", 0),
+    ("ANN", 0),
+    ("Bo Li", 1),
+    ("Zoe\u{308}", 2),
+    ("Zoe", none),
+    ("-", none),
+    ("", none),
+  ]
+  var written = List<(Text, Candidate?)>()
+  for _ in 0..each(1..=4) { written.push(words[each(0..words.size)]) }
+
+  line = written.map(word => word.0).join(" > ")
+  known = written.filter_map(word => word.1)
+  expected: List<Ballot> = if line.is_empty() {
+    []
+  } else if Set.of(known).size == written.size {
+    [:ranked(known)]
+  } else {
+    [:invalid]
+  }
+
+  expect read(line, names).ballots == expected
+}
