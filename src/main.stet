@@ -9,12 +9,25 @@ import ./papers
 import ./problem { Problem }
 import ./sheet
 import ./store { Store }
+import ./tally { Tally }
 import ./teller
 
 // A tally is only posted if it's the one that its teller has just been asked about, and said yes
 // to.
 claim before Count.post(_, ticket, counted) {
   last teller.confirm(ticket: ticket, counted: counted) returned :yes
+}
+
+// A tally that can be counted was made from a text with the SHA-256 of its own bundle, for this
+// count's candidates in their order, and for those who are standing in this round.
+claim before Count.post(state, ticket, counted) {
+  if state.is_current(ticket) {
+    poll = state.election
+    last papers.read(text, candidates) returned found
+      and election.fingerprint(text) == poll.bundles[ticket.bundle].sha256
+      and candidates == poll.candidates
+      and counted == Tally.of(found.ballots, candidates.size, state.dropped)
+  }
 }
 
 // Counts ranked ballots in rounds, with any number of tellers sharing one folder.

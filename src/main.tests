@@ -533,3 +533,46 @@ test "each lapsed claim is listed under its own round, to the end of the count" 
     expect lapse_lines(before) == first and lapse_lines(after else "") == second
   })
 }
+
+// Opens a count in which Ann ties with Bo and then Cy goes out, and takes Pat to the prompt for
+// Cy's ballots. They go to Ann if the chair has kept her, and otherwise to Di.
+fn reach_last_round(tie_loser: Str) -> HostProcess {
+  write_file("east", "Cy > Ann > Di\n".repeat(3))
+  write_file("west", "Ann > Bo\nBo > Ann\nDi\nDi\n".repeat(2))
+  expect run_command("open count --cast 11 -c Ann -c Bo -c Cy -c Di east west").exit_code == 0
+  pat = start_teller("Pat")
+  pat.type_text("y\n".repeat(4))
+  wait(1s)
+  expect run_command("decide count --drop {tie_loser}").exit_code == 0
+  expect_output(pat, "Round 3, bundle east")
+  pat
+}
+
+test "a tally isn't posted to a recount of the same election with another ruling" with scenarios {
+  with_bundles(() => {
+    stale = reach_last_round("Ann")
+    remove_file("count/count.json")
+    current = reach_last_round("Bo")
+    stale.type_text("y\n")
+    expect stale.wait_for_exit(1s) == 1 and stale.stderr().contains("a different count")
+    current.type_text("y\ny\n")
+    expect current.wait_for_exit(1s) == 0 and current.stdout().ends_with("Ann is elected.\n")
+  })
+}
+
+test "a sealed bundle isn't counted in place of another of the same size" with scenarios {
+  with_bundles(() => {
+    write_file("east", "Ann\n")
+    write_file("west", "Bo\n")
+    _ = run_command("open count --cast 2 -c Bo -c Ann east west")
+    write_file("count/sealed/west", "Ann\n")
+    expect tell("Pat", "y y").stderr
+      == "tellers: count/sealed/west has changed since it was sealed\n"
+
+    write_file("count/sealed/west", "Bo\n")
+    teller_at("Sam", 1, "west").type_text("y\n")
+    wait(1s)
+    expect saved_count().rounds[0].postings.map(posting => posting.tally)
+      == [Tally { votes: [0, 1] }, Tally { votes: [1, 0] }]
+  })
+}

@@ -110,7 +110,7 @@ fn read_answer(typed: [u8]) -> Answer? {
 fn Teller.post(self, hold: Hold, counted: Tally) {
   ticket = hold.ticket
   after = @folder.update((edit now) => {
-    check_same_election(now, hold.state)
+    check_same_count(now, hold)
     now.post(ticket, counted)
     copy now
   }) catch Refusal(reason) {
@@ -128,7 +128,7 @@ fn Teller.post(self, hold: Hold, counted: Tally) {
 
 fn Teller.give_back(self, hold: Hold, reason: Lapse) {
   _ = @folder.update((edit now) => {
-    check_same_election(now, hold.state)
+    check_same_count(now, hold)
     now.release(hold.ticket, reason)
   })
 
@@ -136,8 +136,10 @@ fn Teller.give_back(self, hold: Hold, reason: Lapse) {
 }
 
 // Someone may have removed the folder and opened a new count there, with the same ticket numbers.
-fn check_same_election(now: Count, claimed_in: Count) {
-  if now.election != claimed_in.election {
+// Even if it's of the same election, the chair may have ruled another way on a tie.
+fn check_same_count(now: Count, hold: Hold) {
+  has_other_losers = now.holds(hold.ticket) and now.dropped != hold.state.dropped
+  if now.election != hold.state.election or has_other_losers {
     fail Problem { message: "the folder now holds a different count, so nothing was posted" }
   }
 }
