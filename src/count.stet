@@ -92,20 +92,8 @@ pub type Count {
   claim any slot in @slots { slot is not :posted(_) }
   claim @rounds.size == @dropped.size or every slot in @slots { slot is :waiting }
 
-  // A ticket that has been used or lost never becomes good again.
-  claim every method {
-    every ticket: Ticket {
-      if (old self).is_spent(ticket) { @is_spent(ticket) }
-    }
-  }
-
-  // The past doesn't change.
-  claim every method {
-    @election == old @election
-      and (old @rounds).is_prefix_of(@rounds)
-      and (old @dropped).is_prefix_of(@dropped)
-      and (old @lapsed).is_prefix_of(@lapsed)
-  }
+  // The past doesn't change, and a ticket that has been used or lost never becomes good again.
+  claim every method { @continues(old self) }
 
 pub Count is Equal
 
@@ -168,6 +156,39 @@ pub spec fn Count.is_current(self, ticket: Ticket) -> Bool {
 
 pub spec fn Count.is_spent(self, ticket: Ticket) -> Bool {
   ticket.number <= @tickets_issued and not @is_current(ticket)
+}
+
+// Whether this count has all that an earlier state of it had. Each posted tally is still there,
+// each claim is still held or was posted or is recorded as lapsed, and no spent ticket is good
+// again.
+pub spec fn Count.continues(self, was: Count) -> Bool {
+  @election == was.election
+    and was.rounds.is_prefix_of(@rounds)
+    and was.dropped.is_prefix_of(@dropped)
+    and was.lapsed.is_prefix_of(@lapsed)
+    and (every ticket: Ticket {
+      if was.is_spent(ticket) { @is_spent(ticket) }
+    })
+    and every bundle, slot in was.slots {
+      kept = @posting_for(was.rounds.size, bundle)
+      match slot {
+        :waiting => true
+        :claimed(ticket) => @is_current(ticket)
+          or kept?.teller == ticket.teller
+          or any entry in @lapsed { entry.ticket == ticket }
+        :posted(posting) => kept == posting
+      }
+    }
+}
+
+pub proof fn continues_across(first: Count, second: Count, third: Count) {
+  claim if second.continues(first) and third.continues(second) { third.continues(first) }
+}
+
+// `at` is a position in `rounds`, or their size for the open round.
+spec fn Count.posting_for(self, at: Int, bundle: Int) -> Posting? {
+  if @rounds.get(at) is some(round) { return round.postings.get(bundle) }
+  if @slots.get(bundle) is some(:posted(posting)) { posting } else { none }
 }
 
 // Returns none unless the bundle is waiting to be counted.

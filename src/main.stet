@@ -30,6 +30,25 @@ claim before Count.post(state, ticket, counted) {
   }
 }
 
+// Whatever is saved continues the count that was read since the folder was locked, unless there was
+// none. So a stale copy can't undo another teller's work.
+claim before Store.save(_, now) inside Store.create, Store.update, Store.claim_bundle {
+  Store.lock returned _
+    and after Store.lock returned _ {
+      (last Store.load returned was and now.continues(was)) or last io.exists returned false
+    }
+}
+
+// Nothing else writes to the folder. The rest of these only read and lock.
+claim never uses files except [
+  Store.save,
+  Store.create,
+  files.read,
+  io.lock,
+  io.open_to_write,
+  system.Disk.lock,
+]
+
 // Counts ranked ballots in rounds, with any number of tellers sharing one folder.
 type Command =
   | open(folder: cli.File, bundles: Files, Open)  // start a count, and seal its bundles

@@ -71,8 +71,17 @@ pub fn Store.claim_bundle(self, choose: fn(edit Count) -> Ticket?) -> Offer {
   _lock = @lock()
   was = @load()
   var state = copy was
-  for abandoned in @abandoned_tickets(was) { _ = state.release(abandoned, :left) }
+  for abandoned in @abandoned_tickets(was) {
+    invariant state.continues(was)
+
+    spec earlier = state
+    _ = state.release(abandoned, :left)
+    proof count.continues_across(was, earlier, state)
+  }
+
+  spec cleared = state
   chosen = choose(edit state)
+  proof count.continues_across(was, cleared, state)
   if state != was { @save(state) }
   ticket = chosen else return :idle(state)
 

@@ -42,7 +42,18 @@ fn idle_notice(state: Count) -> Text {
 }
 
 fn Teller.claim_next(self, edit state: Count) -> Ticket? {
+  claim state.continues(old state)
+
+  // A teller is only idle if they've disputed every bundle that's waiting.
+  claim if result is none and state.has_open_round() {
+    every bundle in 0..state.slots.size {
+      state.slots[bundle] is not :waiting or @disputed.has((state.round_number(), bundle))
+    }
+  }
+
   for bundle in 0..state.slots.size {
+    invariant state == old state
+
     if @disputed.has((state.round_number(), bundle)) { continue }
     if state.claim_bundle(bundle, @name) is some(ticket) { return ticket }
   }
