@@ -30,6 +30,9 @@ claim before Count.post(state, ticket, counted) {
   }
 }
 
+// Only the chair's command settles a tie.
+claim never uses Count.break_tie except [oversight.decide]
+
 // Whatever is saved continues the count that was read since the folder was locked, unless there was
 // none. So a stale copy can't undo another teller's work.
 claim before Store.save(_, now) inside Store.create, Store.update, Store.claim_bundle {
@@ -101,6 +104,8 @@ fn open_count(folder: Store, files: [cli.File], options: Open) {
 }
 
 fn run(command: Command) {
+  claim before oversight.decide(_, name) { command is :decide(_, given) and name == given.loser }
+
   match command {
     :open(folder, files, options) => open_count(Store.new(folder.path()), files, options)
     :tell(folder, options) => teller.work(Store.new(folder.path()), options.name)

@@ -1,4 +1,5 @@
 // The commands of whoever runs the meeting. Each returns the text to print.
+import ./count { Count }
 import ./problem { Problem }
 import ./store { Store }
 import ./wording
@@ -28,6 +29,13 @@ pub fn status(folder: Store) -> Text {
 
 // This is for a teller who has walked away, but whose process is still there.
 pub fn reassign(folder: Store, name: Str) -> Text {
+  // It only takes back the bundle that was named, and if it says that it did, the record is saved.
+  claim before Count.release(found, lost, _) { found.election.find_bundle(name) == lost.bundle }
+  claim if succeeds {
+    Count.release(reason: :reassigned) returned true
+      and after Count.release(changed, _, _) returned true { Store.save(state: changed) returned _ }
+  }
+
   folder.update((edit state) => {
     bundle = state.election.find_bundle(name)
       else fail Problem { message: "no bundle is named {name}" }
@@ -39,6 +47,9 @@ pub fn reassign(folder: Store, name: Str) -> Text {
 }
 
 pub fn decide(folder: Store, name: Str) -> Text {
+  // It only drops the candidate whom the chair named.
+  claim before Count.break_tie(found, chosen) { found.election.find_candidate(name) == chosen }
+
   folder.update((edit state) => {
     loser = state.election.find_candidate(name)
       else fail Problem { message: "no candidate is named {name}" }

@@ -68,6 +68,12 @@ pub type Offer = claimed(Hold) | idle(Count)
 
 // Takes back the bundles of any tellers who have gone, and then lets `choose` claim one.
 pub fn Store.claim_bundle(self, choose: fn(edit Count) -> Ticket?) -> Offer {
+  // A claim is only taken back here if the kernel says that its lock is free, and is recorded as
+  // left.
+  claim before Count.release(_, lost, why) {
+    why is :left and Disk.is_locked(at: lost.number) returned :unlocked
+  } except [choose]
+
   _lock = @lock()
   was = @load()
   var state = copy was
@@ -131,4 +137,12 @@ pub fn Store.read_bundle(self, bundle: Bundle) -> Text {
   text
 }
 
-fn Store.save(self, state: Count) { io.save(@count_file(), json.encode(state)) }
+fn Store.save(self, state: Count) {
+  claim if succeeds {
+    any io.save(file, written, durable) returned _ {
+      file == @count_file() and written == json.encode(state).bytes and durable
+    }
+  }
+
+  io.save(@count_file(), json.encode(state))
+}

@@ -63,6 +63,24 @@ fn Teller.claim_next(self, edit state: Count) -> Ticket? {
 
 // The folder isn't locked meanwhile, so the teller may take as long as they like.
 fn Teller.count_bundle(edit self, hold: Hold) -> Answer {
+  // Each answer is carried out on the teller's own claim, and a lapse is recorded for the right
+  // reason.
+  claim if succeeds {
+    last confirm returned given and given == result and match result {
+      :yes => Count.post(ticket: hold.ticket) called
+      :no => Count.release(ticket: hold.ticket, reason: :disputed) called
+      :quit => Count.release(ticket: hold.ticket, reason: :left) called
+    }
+  }
+
+  claim Count.post.calls.size + Count.release.calls.size <= 1
+
+  // What that changed has been saved.
+  claim if succeeds {
+    (after Count.post(changed, _, _) returned _ { Store.save(state: changed) returned _ })
+      and after Count.release(changed, _, _) returned true { Store.save(state: changed) returned _ }
+  }
+
   state = hold.state
   ticket = hold.ticket
   poll = state.election
@@ -85,6 +103,11 @@ fn Teller.count_bundle(edit self, hold: Hold) -> Answer {
 
 // Shows a tally, and asks whether to post it. The end of the input counts as quitting.
 pub fn confirm(state: Count, ticket: Ticket, counted: Tally, invalid: [InvalidLine]) -> Answer {
+  // It never answers for the teller.
+  claim if succeeds and result is not :quit {
+    last io.read_stdin_line returned some(line) and read_answer(line) == result
+  }
+
   bundle = state.election.bundles[ticket.bundle]
   var shown = "\nRound {ticket.round}, bundle {bundle.name}: {bundle.ballots.with_noun("ballot")}\n"
   shown.add(wording.tally_table(state.election, counted, state.dropped))
