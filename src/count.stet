@@ -3,7 +3,7 @@
 import json { Json }
 import ./election { Election, Name }
 import ./reconcile { Posting, Round, covers, covers_all, only_moves_from, transfers }
-import ./tally { Candidate, Tally }
+import ./tally { Ballot, Candidate, Tally }
 import ./verdict { Verdict, ends_count, has_majority, is_last, stops_count }
 
 // A teller's claim on one bundle, for one round. No two tickets of a count have the same number.
@@ -290,6 +290,22 @@ pub fn Count.break_tie(edit self, loser: Candidate) -> Bool {
 // Whether a bundle could have this tally in the open round.
 pub spec fn Count.is_possible(self, bundle: Int, tally: Tally) -> Bool {
   covers(tally, @election, bundle) and follows(tally, bundle, @rounds, @dropped)
+}
+
+// The check on a posted tally never refuses a true one, so it can't stall an honest count.
+pub proof fn true_tally_is_accepted(count: Count, bundle: Size, ballots: [Ballot], now: Tally) {
+  require count.has_open_round(), bundle < count.slots.size
+  require covers(now, count.election, bundle), now.is_of(ballots, count.dropped)
+  require if count.rounds.last() is some(previous) {
+    previous.postings[bundle].tally.is_of(ballots, count.dropped[..count.dropped.size - 1])
+  }
+
+  claim count.is_possible(bundle, now)
+
+  if count.rounds.last() is some(previous) {
+    prove every loser in count.dropped { now.votes.get(loser) == 0 }
+    tally.only_the_losers_pile_shrinks(ballots, count.dropped, previous.postings[bundle].tally, now)
+  }
 }
 
 // Whether a bundle's tally can come after the rounds in which these candidates were dropped.

@@ -32,17 +32,20 @@ pub fn pile_of(ballot: Ballot, dropped: [Candidate]) -> Pile {
   :candidate(ranking[best])
 }
 
+// Whether each pile has just the ballots that belong in it.
+pub spec fn Tally.is_of(self, ballots: [Ballot], dropped: [Candidate]) -> Bool {
+  @exhausted == ballots.count(ballot => pile_of(ballot, dropped) is :exhausted)
+    and @invalid == ballots.count(ballot => ballot is :invalid)
+    and every candidate, votes in @votes {
+      votes == ballots.count(ballot => pile_of(ballot, dropped) == :candidate(candidate))
+    }
+}
+
 // `candidates` is how many are on the ballot paper.
 pub fn Tally.of(ballots: [Ballot], candidates: Size, dropped: [Candidate]) -> Tally {
   claim result.total() == ballots.size
   claim result.votes.size == candidates
-  claim every candidate in 0..candidates {
-    result.votes[candidate]
-      == ballots.count(ballot => pile_of(ballot, dropped) == :candidate(candidate))
-  }
-
-  claim result.exhausted == ballots.count(ballot => pile_of(ballot, dropped) is :exhausted)
-  claim result.invalid == ballots.count(ballot => ballot is :invalid)
+  claim result.is_of(ballots, dropped)
 
   var tally = Tally { votes: List.filled(candidates, 0) }
   for ballot in ballots {
@@ -54,6 +57,21 @@ pub fn Tally.of(ballots: [Ballot], candidates: Size, dropped: [Candidate]) -> Ta
   }
 
   tally
+}
+
+// `before` is from the round in which the last of `dropped` went out.
+pub proof fn only_the_losers_pile_shrinks(
+  ballots: [Ballot],
+  dropped: [Candidate],
+  before: Tally,
+  now: Tally,
+) {
+  require dropped.size > 0, before.votes.size == now.votes.size
+  require before.is_of(ballots, dropped[..dropped.size - 1]), now.is_of(ballots, dropped)
+  claim now.exhausted >= before.exhausted
+  claim every candidate, votes in now.votes {
+    candidate == dropped[dropped.size - 1] or votes >= before.votes[candidate]
+  }
 }
 
 pub fn Tally.add(edit self, other: Tally) {
