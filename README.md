@@ -43,7 +43,16 @@ Here it ends with:
 | The chair of the meeting has ruled on a tie | `tellers decide chair --drop Cy` |
 | A teller's process has died | Nothing. Their bundle goes to the next teller who is free |
 
-A command exits with 1 if it's refused or fails, and with 2 for a mistake on its command line. Tellers with different logins all need to be able to write the folder and its files, so give it a shared group and use `umask 002`. NOTES.md has the finer rules.
+A command exits with 1 if it's refused or fails, and with 2 for a mistake on its command line. NOTES.md has the finer rules.
+
+Tellers with different logins all need to be able to write the folder and its files. So before you open the count, give its folder a group that they share:
+
+    mkdir chair
+    chgrp tellers chair
+    chmod 2775 chair
+    umask 002
+
+The 2 in that mode gives new files the folder's group, and not your own. Later commands keep each file's mode and group, whatever the umask of whoever runs them.
 
 ## How the processes cooperate
 The whole state is in count.json, which is changed under a lock on the folder, and replaced by a synced rename. A claim is a numbered ticket there. Its teller also locks that byte of claims.lock, which the kernel releases however the process ends, so no claim depends on a timeout. Tellers who are waiting sleep on inotify.
