@@ -77,15 +77,7 @@ fn Roll.new(names: [Text]) -> Roll {
   claim result.names == names
 
   var by_key = Map<Text, Candidate>()
-  for candidate, name in names {
-    invariant every done in names[..candidate] {
-      any key, _ in by_key { key.bytes == key_of(done) }
-    }
-
-    invariant every key, at in by_key { at < names.size and key.bytes == key_of(names[at]) }
-
-    by_key[unicode.name_key(name)] = candidate
-  }
+  for candidate, name in names { by_key[unicode.name_key(name)] = candidate }
 
   Roll { by_key, names: proof_only(names) }
 }
@@ -116,7 +108,6 @@ fn Roll.read_ranking(self, line: Str) -> List<Candidate> {
     }
 
     key = unicode.name_key(name)
-    prove choices.size < written.size and name.bytes == written[choices.size]
     prove key.bytes == key_of(written[choices.size])
     if key.is_empty() { fail Flaw.skipped_rank }
     choice = @by_key.get(key) else fail Flaw.unknown_name

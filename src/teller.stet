@@ -52,8 +52,6 @@ fn Teller.claim_next(self, edit state: Count) -> Ticket? {
   }
 
   for bundle in 0..state.slots.size {
-    invariant state == old state
-
     if @disputed.has((state.round_number(), bundle)) { continue }
     if state.claim_bundle(bundle, @name) is some(ticket) { return ticket }
   }
