@@ -16,16 +16,21 @@ SPEC.md is a short brief. These are for the owner, and each says what the progra
 5. Only a weakest candidate is dropped, and only the chair of the meeting chooses between tied ones.
 6. A tally is posted only after its teller has confirmed it.
 7. A teller who leaves or crashes loses nothing that was posted, and doesn't hold up the others.
+8. A tally that's counted is that of its own sealed bundle, for the candidates standing in that round.
+9. The count never goes on once it's decided.
+10. Each ballot line is one ballot, with its choices in the order written.
+11. Every claim that ends without a result is recorded, and the record is kept.
 
 ## Other rules
 - Names of candidates and bundles match whatever their case. A candidate's name can't contain `>`, begin with `#` or be `-`, and no name can have control characters.
 - A bundle is known by its file's name, so two can't share one. A bundle may be empty.
 - `open` copies the bundles into the count's folder, and later edits to the originals change nothing. It lists each invalid ballot, and so does the teller's prompt in round 1. To correct a typing mistake, open a new count in another folder.
 - `open` refuses a folder that already has a count.
+- If a count is removed and another is opened in its folder, a teller who was at a prompt can't post there, unless the same claim is held there and the tally would be the same.
 - If a sealed copy has been altered, a teller who claims it stops with an error, and the round stays open until the copy is restored.
 - One candidate is eliminated each round, even if several have no votes.
 - A teller who answers no isn't offered that bundle again in that round, unless they leave and rejoin. Another teller's yes is enough to post it.
-- The sheet lists each claim that was disputed, left or reassigned, and `status` lists those of the open round.
+- The sheet lists each claim that was disputed, left or reassigned, once its round is over, and `status` lists those of the open round.
 - The end of a teller's input counts as quit. At a terminal, answers that were typed before a tally appeared are thrown away. Those from a pipe or a file are kept.
 - A teller with nothing to claim waits, even through a tie, and exits when the count is over. Ctrl-C is safe at any time.
 - A reassigned bundle goes to whichever teller is free first. That may be the same one, under a new claim.

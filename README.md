@@ -64,15 +64,38 @@ These hold for the rules in src/count.stet and the modules that it uses:
 - A result from an earlier round or a reassigned claim is refused and changes nothing. A claim that has been used or lost never becomes good again.
 - A ballot, once it has been read, counts for its highest choice who is still standing. From one round to the next, only the eliminated candidate's pile shrinks.
 - Whoever is eliminated was in last place, and ending a round eliminates nobody if last place is shared. The winner has more than half of the votes in play, and hasn't been eliminated.
+- The count never goes on after a round with a majority, or with no votes. Whoever has had a majority is the winner.
+- A claim that's put back is recorded with its teller, round, bundle and reason, and can't be posted afterwards. As many claims were issued as have lapsed, have been posted or are still held.
+- A bundle's true tally passes the check that it adds up, if its last tally was true and it has the number of ballots that was recorded.
 
-It's also proved that a tally is posted only after the prompt for that same tally has returned yes.
+For reading a bundle, whose meaning is set out in src/notation.stet:
+- Each line that isn't empty or a comment gives one ballot. A valid one has just the candidates who are named, in the order written.
+- A ballot is invalid, and its line is noted, just when it's blank, skips a rank, or has an unknown or repeated name.
+- A count isn't opened with two candidates, or two bundles, of the same name.
+
+These take Stet's unicode library on trust for what a space is, and for when two names are the same.
+
+For the commands:
+- A tally that's counted was made from a text with its own bundle's SHA-256, for that count's candidates in their order, and for those who are standing in that round.
+- A tally is posted only after the prompt for that same tally has read an answer that was understood as yes.
+- A teller's no is recorded as a dispute, their quit as leaving, and `reassign` as a reassignment, unless the claim was already lost. That record, or a posted tally, is saved before the command goes on.
+- A teller only takes over a claim whose lock the kernel has reported free, and it's recorded as left.
+- Only `decide` breaks a tie, and only against the candidate that it finds for the name given.
+- Each change to a count is saved with all that was read after the folder was locked: its rounds, eliminations, posted tallies and lapsed claims.
+
+These are about one process. That the lock keeps other processes out until the save is only tested. Nothing proves that a command finishes, or never panics.
 
 ## What's checked as it runs
-Each time count.json is read, it's refused unless its totals add up and its eliminations were of last-placed candidates. Each time a bundle is read, it's refused unless it has the SHA-256 that it was sealed with. Neither stops someone who may write to the folder from forging a consistent count.
+Each time count.json is read, it's refused unless its totals add up, its eliminations were of last-placed candidates and came before the count was decided, its claims add up to the number issued, and no lapsed claim is still held. Each time a bundle is read, it's refused unless it has the SHA-256 that it was sealed with. Before a teller posts, they check that the folder still has the same election, with the same candidates eliminated. The proof about a counted tally rests on those last two checks.
+
+None of that stops someone who may write to the folder from forging a consistent count. Saved tallies aren't compared with their bundles again.
 
 ## What's only tested
-- Reading bundle files and a teller's answers, tallying the right bundle for a claim, and the text of the prompt and the sheet.
+- Which words mean yes, no and quit, finding a candidate or a bundle by its name, and which reason is given for an invalid ballot.
+- That `open` records the size and SHA-256 of the files that it was given.
+- The text of the prompt, `status` and the sheet, including that each lapsed claim is listed under its own round.
 - That a count runs to its end with the right result. It's compared with a count by hand, under random orders of claims, posts and reassignments.
-- Locking, saving, waking and taking over from a teller who has gone. They're tested with simulated races, kills and power cuts, and with real processes and signals, all under one login.
+- Locking, surviving a crash, waking and taking over from a teller who has gone. They're tested with simulated races, kills and power cuts, and with real processes and signals.
+- The mode and group of every file, after each kind of change and under several umasks. All the tests run under one login, so none has a second user open the files.
 
 Eight tellers who answered at once counted a million ballots in 100 bundles, with ten candidates, in about 3 seconds. Each change rewrites count.json, so the time grows with the square of the number of bundles: 500 took 13 seconds.
