@@ -1,6 +1,8 @@
 #!/usr/bin/env python3
 """Types at a teller's terminal before a tally appears. It takes a real terminal, since it's the kernel
 that holds a half-typed line, and gives Ctrl-D and Ctrl-S their meanings."""
+import concurrent.futures
+import itertools
 import os
 import pathlib
 import select
@@ -60,7 +62,12 @@ def while_output_is_paused(teller, folder, keys):
     teller.type(keys + CTRL_Q)
 
 
-def check(type_early, keys, ends_input):
+def ends_input(keys):
+    """Ctrl-D ends the input, unless there's a half-typed line for it to send."""
+    return CTRL_D in keys.replace("y" + CTRL_D, "")
+
+
+def check(type_early, keys):
     """Takes a teller to a tie, and types the keys before they're shown round 2."""
     folder = tempfile.mkdtemp(dir=".")
     run("open", folder, *"--cast 2 -c Ann -c Bo all".split())
@@ -71,7 +78,7 @@ def check(type_early, keys, ends_input):
         teller.expect(POSTED)
         teller.expect("The chair of the meeting decides.\r\n")
         type_early(teller, folder, keys)
-        if ends_input:
+        if ends_input(keys):
             teller.expect(LEFT)
             assert "waiting for a teller" in run("status", folder)
         else:
@@ -89,11 +96,11 @@ def check(type_early, keys, ends_input):
 
 
 cases = [
-    (during_a_wait, "y" + ENTER, False),
-    (during_a_wait, "y", False),
-    (while_output_is_paused, "y" + ENTER, False),
-    (during_a_wait, CTRL_D, True),
-    (during_a_wait, CTRL_D + "y" + ENTER, True),
+    (type_early, "".join(keys))
+    for type_early in [during_a_wait, while_output_is_paused]
+    for size in range(5)
+    for keys in itertools.product(["y", ENTER, CTRL_D], repeat=size)
 ]
-failures = [failure for case in cases if (failure := check(*case))]
+with concurrent.futures.ThreadPoolExecutor(8) as pool:
+    failures = [failure for failure in pool.map(lambda case: check(*case), cases) if failure]
 sys.exit("\n".join(failures) or 0)
