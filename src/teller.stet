@@ -2,6 +2,7 @@
 import io
 import system
 import tasks
+import unix { InputMode }
 import ./count { Count, Lapse, Refusal, Ticket }
 import ./election { Name }
 import ./papers { InvalidLine }
@@ -113,8 +114,8 @@ pub fn confirm(state: Count, ticket: Ticket, counted: Tally, invalid: [InvalidLi
     for line in invalid { shown.add("  {line}\n") }
   }
 
-  discard_typed_ahead()
-  io.write_stdout(shown)
+  io.write_stdout(shown)  // This comes first, since it waits for as long as the terminal is paused.
+  if discard_typed_ahead() is :ended { return :quit }
   loop {
     io.write_stdout("Post this tally? (yes, no or quit) ")
     typed = io.read_stdin_line(system.no_limit) else return :quit
@@ -122,12 +123,41 @@ pub fn confirm(state: Count, ticket: Ticket, counted: Tally, invalid: [InvalidLi
   }
 }
 
+type Input = open | ended
+
 // A "y" that was typed during a wait mustn't confirm a tally that its teller hasn't seen. Answers
-// from a pipe or a file are meant for what's to come, so they're kept. The time limit has to be
-// long enough for a busy machine to begin the read, and short enough that nobody notices.
-fn discard_typed_ahead() {
-  if not Terminal.is_terminal(:input) { return }
-  while tasks.limit_waits(50ms, () => Stdin.read(4096)) is :ok(_) {}
+// from a pipe or a file are meant for what's to come, so they're kept.
+fn discard_typed_ahead() -> Input {
+  if not Terminal.is_terminal(:input) { return :open }
+  if discard_typed_lines() is :ended { return :ended }
+
+  // A moment in raw mode makes the kernel give up a half-typed line, but also forget a Ctrl-D.
+  usual = set_input_mode(:raw)
+  _ = set_input_mode(usual)
+  discard_typed_lines()
+}
+
+// The time limit has to be long enough for a busy machine to begin the read, and short enough that
+// nobody notices.
+fn discard_typed_lines() -> Input {
+  loop {
+    typed = tasks.limit_waits(
+      50ms,
+      () => io.read_stdin_chunk(),
+    ) catch io.Error { reason: :busy, .. } {
+      return :open
+    }
+
+    if typed is none { return :ended }
+  }
+}
+
+// Returns the mode that the terminal had.
+fn set_input_mode(mode: InputMode) -> InputMode {
+  match Terminal.set_input_mode(mode) {
+    :done(previous) => previous
+    :failed(reason) => fail Problem { message: "can't set the terminal's mode: {reason}" }
+  }
 }
 
 fn read_answer(typed: [u8]) -> Answer? {
