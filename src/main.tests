@@ -48,6 +48,15 @@ test "a count isn't opened with a bundle missing, repeated or unreadable" with s
   })
 }
 
+test "opening a count doesn't overwrite an earlier election's sealed bundle" with scenarios {
+  with_bundles(() => {
+    write_file("count/sealed/east", "Di > Ed\n")
+    expect run_command(open_command)
+      == refusal("count/sealed/east is in the way, so no count was opened")
+    expect read_file("count/sealed/east") == "Di > Ed\n"
+  })
+}
+
 test "a mistake on the command line exits with 2" with scenarios {
   with_bundles(() => {
     expect run_command(
