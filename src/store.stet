@@ -24,6 +24,10 @@ fn Store.lock(self) -> io.Lock { io.lock("{@top}/") }
 
 // `contents` has the text of each of the election's bundles.
 pub fn Store.create(self, new: Count, contents: [Text]) {
+  // It only writes a file that it found to be missing, or to have the same bytes already.
+  claim before io.save(file, written, _) { loses_nothing(file, written) }
+  claim never uses files except [files.read, io.lock, io.make_folders, io.save]
+
   io.make_folders(@top)
   _lock = @lock()
   if io.exists(@count_file()) {
@@ -34,6 +38,12 @@ pub fn Store.create(self, new: Count, contents: [Text]) {
   for at, bundle in new.election.bundles { io.save(@sealed_file(bundle.name), contents[at]) }
   io.save(@claims_file(), "")
   @save(new)  // This comes last, so that a crash leaves no count that lacks a bundle.
+}
+
+spec fn loses_nothing(file: Path, written: [u8]) -> Bool {
+  io.exists(file) returned false
+    or io.read(file) failed io.Error { reason: :missing, .. }
+    or any io.read(path, _) returned had { path == file and had == written }
 }
 
 pub fn Store.load(self) -> Count {
