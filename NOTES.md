@@ -25,7 +25,7 @@ SPEC.md is a short brief. These are for the owner, and each says what the progra
 - Names of candidates and bundles match whatever their case. A candidate's name can't contain `>`, begin with `#` or be `-`, and no name can have control characters.
 - A bundle is known by its file's name, so two can't share one. A bundle may be empty.
 - `open` copies the bundles into the count's folder, and later edits to the originals change nothing. It lists each invalid ballot, and so does the teller's prompt in round 1. To correct a typing mistake, open a new count in another folder.
-- `open` refuses a folder that already has a count.
+- `open` refuses a folder that already has a count, or in which it would overwrite a different file: a sealed/NAME that isn't that bundle, or a claims.lock that isn't empty.
 - If a count is removed and another is opened in its folder, a teller who was at a prompt can't post there, unless the same claim is held there and the tally would be the same.
 - If a sealed copy has been altered, a teller who claims it stops with an error, and the round stays open until the copy is restored.
 - One candidate is eliminated each round, even if several have no votes.

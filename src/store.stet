@@ -34,8 +34,19 @@ pub fn Store.create(self, new: Count, contents: [Text]) {
     fail Problem { message: "{@top.display()} already has a count" }
   }
 
+  bundles = new.election.bundles
+  for at, bundle in bundles {
+    invariant every done in 0..at {
+      loses_nothing(@sealed_file(bundles[done].name), contents[done].bytes)
+    }
+
+    check_not_in_the_way(@sealed_file(bundle.name), contents[at])
+  }
+
+  check_not_in_the_way(@claims_file(), "")
+
   io.make_folders("{@top}/sealed")
-  for at, bundle in new.election.bundles { io.save(@sealed_file(bundle.name), contents[at]) }
+  for at, bundle in bundles { io.save(@sealed_file(bundle.name), contents[at]) }
   io.save(@claims_file(), "")
   @save(new)  // This comes last, so that a crash leaves no count that lacks a bundle.
 }
@@ -44,6 +55,14 @@ spec fn loses_nothing(file: Path, written: [u8]) -> Bool {
   io.exists(file) returned false
     or io.read(file) failed io.Error { reason: :missing, .. }
     or any io.read(path, _) returned had { path == file and had == written }
+}
+
+// A file that has the same text may be replaced, so that an `open` that crashed can be run again.
+fn check_not_in_the_way(file: Path, text: Str) {
+  had = io.read(file) catch io.Error { reason: :missing, .. } { return }
+  if had != text.bytes {
+    fail Problem { message: "{file.display()} is in the way, so no count was opened" }
+  }
 }
 
 pub fn Store.load(self) -> Count {
