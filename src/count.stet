@@ -123,6 +123,15 @@ pub fn Count.verdict(self) -> Verdict? {
 
   claim if result is some(:elected(winner)) { not @dropped.has(winner) }
   claim result is not some(:weakest(_))
+  claim (result is none) == (@rounds.size == @dropped.size)
+
+  // The count is only given up if there's no vote, and a tie offers the chair all who are last.
+  claim if result is some(:no_votes) { @rounds[@dropped.size].totals.votes.sum() == 0 }
+  claim if result is some(:tied(group)) {
+    every candidate: Candidate {
+      group.has(candidate) == is_last(candidate, @rounds[@dropped.size].totals.votes, @dropped)
+    }
+  }
 
   // Whoever has had a majority in any round is the winner.
   claim every round in @rounds {
@@ -251,6 +260,11 @@ pub fn Count.post(edit self, ticket: Ticket, tally: Tally) {
     } else {
       @slots == filled and @rounds == old @rounds and @dropped == old @dropped
     }
+  }
+
+  // Whoever posts a round's last bundle is recorded as having reconciled it.
+  claim if @rounds.size > old @rounds.size {
+    @rounds[old @rounds.size].reconciled_by == ticket.teller
   }
 
   // It drops someone just if they're last by themselves, and nobody has won.

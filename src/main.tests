@@ -194,6 +194,14 @@ test "tellers who are there at once get different bundles" with scenarios {
   })
 }
 
+test "a teller doesn't take the bundle of another who has the same name" with scenarios {
+  with_count(() => {
+    _ = teller_at("Pat", 1, "east")
+    _ = teller_at("Pat", 1, "west")
+    expect saved_count().lapsed.is_empty()
+  })
+}
+
 test "the bundle of a teller who has died goes to the next" with scenarios {
   with_count(() => {
     pat = teller_at("Pat", 1, "east")

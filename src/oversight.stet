@@ -50,6 +50,12 @@ pub fn decide(folder: Store, name: Str) -> Text {
   // It only drops the candidate whom the chair named.
   claim before Count.break_tie(found, chosen) { found.election.find_candidate(name) == chosen }
 
+  // If it says that someone is eliminated, the ruling is saved.
+  claim if succeeds {
+    Count.break_tie returned true
+      and after Count.break_tie(changed, _) returned true { Store.save(state: changed) returned _ }
+  }
+
   folder.update((edit state) => {
     loser = state.election.find_candidate(name)
       else fail Problem { message: "no candidate is named {name}" }

@@ -39,7 +39,7 @@ pub spec fn covers_all(postings: [Posting], election: Election) -> Bool {
 pub fn Round.new(election: Election, postings: [Posting], reconciled_by: Name) -> Round {
   proved require covers_all(postings, election)
   claim result.postings == postings and result.totals.votes.size == election.candidates.size
-  claim result.totals.total() == election.cast
+  claim result.totals.total() == election.cast and result.reconciled_by == reconciled_by
 
   var totals = Tally { votes: List.filled(election.candidates.size, 0) }
   for at, posted in postings {

@@ -45,6 +45,9 @@ fn idle_notice(state: Count) -> Text {
 fn Teller.claim_next(self, edit state: Count) -> Ticket? {
   claim state.continues(old state)
 
+  // Store.claim_bundle's rule on taking a claim back leaves this function out.
+  claim never uses Count.release
+
   // A teller is only idle if they've disputed every bundle that's waiting.
   claim if result is none and state.has_open_round() {
     every bundle in 0..state.slots.size {
