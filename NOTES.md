@@ -7,6 +7,8 @@ SPEC.md is a short brief. These are for the owner, and each says what the progra
 - **Is a partly wrong ballot invalid?** Yes. One unknown name, repeated name or skipped rank makes the whole ballot invalid, even if its first choice is clear. Some by-laws would count it up to the mistake.
 - **Which ties go to the chair of the meeting?** Every tie for last place, even at no votes or between the last two. The chair drops one of the tied candidates, and the next round is counted.
 - **Who may act as a teller or as the chair?** Anyone who may write to the count's folder. Names are taken on trust.
+- **Should the sheet be checked against the ballots?** It's printed from count.json alone. Someone who swaps two candidates' names there gets a sheet with the wrong winner, and with the right SHA-256 for each bundle. `sheet` could recount the sealed bundles and refuse that, but every observer would then have to be able to read the ballots.
+- **Should two bundles with the same text be refused?** They're accepted, since two small ones may well be alike. So if a copy of a bundle, or a link to it, is given in place of another of the same size, its ballots are counted twice. The only sign is a repeated SHA-256 on the sheet. `open` could warn, or refuse.
 
 ## Rules that must always hold
 1. In every round, the candidates' votes plus the exhausted and invalid ballots equal the ballots cast.
@@ -27,10 +29,12 @@ SPEC.md is a short brief. These are for the owner, and each says what the progra
 - `open` copies the bundles into the count's folder, and later edits to the originals change nothing. It lists each invalid ballot, and so does the teller's prompt in round 1. To correct a typing mistake, open a new count in another folder.
 - `open` refuses a folder that already has a count, or in which it would overwrite a different file: a sealed/NAME that isn't that bundle, or a claims.lock that isn't empty.
 - If a count is removed and another is opened in its folder, a teller who was at a prompt can't post there, unless the same claim is held there and the tally would be the same.
-- If a sealed copy has been altered, a teller who claims it stops with an error, and the round stays open until the copy is restored.
+- If a sealed copy has been altered, a teller who claims it stops with an error, and is recorded as having left. Each teller who is free then does the same, so the count stands still until the copy is restored.
 - One candidate is eliminated each round, even if several have no votes.
 - A teller who answers no isn't offered that bundle again in that round, unless they leave and rejoin. Another teller's yes is enough to post it.
 - The sheet lists each claim that was disputed, left or reassigned, once its round is over, and `status` lists those of the open round.
-- The end of a teller's input counts as quit. At a terminal, answers that were typed before a tally appeared are thrown away. Those from a pipe or a file are kept.
+- The end of a teller's input counts as quit. If it comes during a wait, as a Ctrl-D may, they leave at the next tally.
+- At a terminal, answers that were typed before a tally appeared are thrown away, even half-typed ones. Those from a pipe or a file are kept.
 - A teller with nothing to claim waits, even through a tie, and exits when the count is over. Ctrl-C is safe at any time.
+- A process that's suspended, as by Ctrl-Z, in the few milliseconds when it has the folder locked holds up every command but `sheet`, until it's resumed or killed.
 - A reassigned bundle goes to whichever teller is free first. That may be the same one, under a new claim.

@@ -60,11 +60,11 @@ The whole state is in count.json, which is changed under a lock on the folder, a
 ## What's proved
 These hold for the rules in src/count.stet and the modules that it uses:
 - In every round, the candidates' votes plus the exhausted and invalid ballots equal the ballots cast, and each total is the sum of what was posted for the bundles.
-- Nobody is eliminated or elected except by a round that has every bundle in it. A round ends just when its last bundle is posted.
+- Nobody is eliminated or elected except by a round that has every bundle in it. A round ends just when its last bundle is posted, and that bundle's teller is recorded as having reconciled it.
 - A result from an earlier round or a reassigned claim is refused and changes nothing. A claim that has been used or lost never becomes good again.
 - A ballot, once it has been read, counts for its highest choice who is still standing. From one round to the next, only the eliminated candidate's pile shrinks.
 - Whoever is eliminated was in last place, and ending a round eliminates nobody if last place is shared. The winner has more than half of the votes in play, and hasn't been eliminated.
-- The count never goes on after a round with a majority, or with no votes. Whoever has had a majority is the winner.
+- The count never goes on after a round with a majority, or with no votes. Whoever has had a majority is the winner, and it only ends without one if there are no votes. At a tie, the chair may drop any of those in last place, and nobody else.
 - A claim that's put back is recorded with its teller, round, bundle and reason, and can't be posted afterwards. As many claims were issued as have lapsed, have been posted or are still held.
 - A bundle's true tally passes the check that it adds up, if its last tally was true and it has the number of ballots that was recorded.
 
@@ -80,7 +80,8 @@ For the commands:
 - A tally is posted only after the prompt for that same tally has read an answer that was understood as yes.
 - A teller's no is recorded as a dispute, their quit as leaving, and `reassign` as a reassignment, unless the claim was already lost. That record, or a posted tally, is saved before the command goes on.
 - A teller only takes over a claim whose lock the kernel has reported free, and it's recorded as left.
-- Only `decide` breaks a tie, and only against the candidate that it finds for the name given.
+- Only `decide` breaks a tie, and only against the candidate that it finds for the name given. If it succeeds, the ruling has been saved.
+- `open` only writes a file that it found to be missing, or to have the same bytes already.
 - Each change to a count is saved with all that was read after the folder was locked: its rounds, eliminations, posted tallies and lapsed claims.
 
 These are about one process. That the lock keeps other processes out until the save is only tested. Nothing proves that a command finishes, or never panics.
@@ -93,7 +94,8 @@ None of that stops someone who may write to the folder from forging a consistent
 ## What's only tested
 - Which words mean yes, no and quit, finding a candidate or a bundle by its name, and which reason is given for an invalid ballot.
 - That `open` records the size and SHA-256 of the files that it was given.
-- The text of the prompt, `status` and the sheet, including that each lapsed claim is listed under its own round.
+- The text of the prompt, `status` and the sheet, including that each lapsed claim is listed under its own round. The sheet's rounds are compared with following each paper by hand, in random elections.
+- That what was typed before a tally appeared can't confirm it. That's tried at a real terminal.
 - That a count runs to its end with the right result. It's compared with a count by hand, under random orders of claims, posts and reassignments.
 - Locking, surviving a crash, waking and taking over from a teller who has gone. They're tested with simulated races, kills and power cuts, and with real processes and signals.
 - The mode and group of every file, after each kind of change and under several umasks. All the tests run under one login, so none has a second user open the files.
