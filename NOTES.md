@@ -3,10 +3,6 @@
 ## Open questions about the spec
 SPEC.md is a short brief. These are for the owner, and each says what the program does meanwhile.
 
-- **When does the count end?** As soon as one candidate has more than half of the votes still in play, which leaves out exhausted and invalid ballots. If no ballot is valid, nobody is elected.
-- **Is a partly wrong ballot invalid?** Yes. One unknown name, repeated name or skipped rank makes the whole ballot invalid, even if its first choice is clear. Some by-laws would count it up to the mistake.
-- **Which ties go to the chair of the meeting?** Every tie for last place, even at no votes or between the last two. The chair drops one of the tied candidates, and the next round is counted.
-- **Who may act as a teller or as the chair?** Anyone who may write to the count's folder. Names are taken on trust.
 - **Should the sheet be checked against the ballots?** It's printed from count.json alone. Someone who swaps two candidates' names there gets a sheet with the wrong winner, and with the right SHA-256 for each bundle. `sheet` could recount the sealed bundles and refuse that, but every observer would then have to be able to read the ballots.
 - **Should two bundles with the same text be refused?** They're accepted, since two small ones may well be alike. So if a copy of a bundle, or a link to it, is given in place of another of the same size, its ballots are counted twice. The only sign is a repeated SHA-256 on the sheet. `open` could warn, or refuse.
 
@@ -24,6 +20,10 @@ SPEC.md is a short brief. These are for the owner, and each says what the progra
 11. Every claim that ends without a result is recorded, and the record is kept.
 
 ## Other rules
+- The count ends as soon as one candidate has more than half of the votes still in play, which leaves out exhausted and invalid ballots. If no ballot is valid, nobody is elected.
+- One unknown name, repeated name or skipped rank makes the whole ballot invalid, even if its first choice is clear.
+- Every tie for last place goes to the chair of the meeting, even at no votes or between the last two. The chair drops one of the tied candidates, and the next round is counted.
+- Anyone who may write to the count's folder may act as a teller or as the chair. Names are taken on trust.
 - Names of candidates and bundles match whatever their case. A candidate's name can't contain `>`, begin with `#` or be `-`, and no name can have control characters.
 - A bundle is known by its file's name, so two can't share one. A bundle may be empty.
 - `open` copies the bundles into the count's folder, and later edits to the originals change nothing. It lists each invalid ballot, and so does the teller's prompt in round 1. To correct a typing mistake, open a new count in another folder.
