@@ -593,3 +593,89 @@ test "a sealed bundle isn't counted in place of another of the same size" with s
       == [Tally { votes: [0, 1] }, Tally { votes: [1, 0] }]
   })
 }
+
+// README.md's example, as an earlier version saved it once Pat had finished the count.
+const finished: Str = embed "golden/finished.json"
+
+fn with_finished_count(scene: fn()) {
+  with_bundles(() => {
+    write_file("count/count.json", finished)
+    write_file("count/claims.lock", "")
+    write_file("count/sealed/east", east)
+    write_file("count/sealed/west", west.trim_prefix("# West block\n"))
+    scene()
+  })
+}
+
+test "the sheet of README.md's example elects Bo" with scenarios {
+  with_finished_count(() => {
+    shown = """
+      Candidates: Ann, Bo, Cy
+      Ballots cast: 13
+
+        Bundle  Ballots  SHA-256
+        east          6  7c4804f74bf8c5188d68af7a9a131c9f4d10d0afe17c584ef19f86fd9b0b2138
+        west          7  e7bd8e37f23387813cd839d04a8486c0cb3859dba222d710ae40cad542fa25cf
+
+      Round 1
+        Ann          5
+        Bo           4
+        Cy           3
+        (exhausted)  0
+        (invalid)    1
+
+        Bundle  Teller  First choices
+        east    Pat     Ann 2; Bo 1; Cy 2; (invalid) 1
+        west    Pat     Ann 3; Bo 3; Cy 1
+
+        Reconciled by Pat: 12 votes + 0 exhausted + 1 invalid = 13 cast.
+        Cy has the fewest votes, and is eliminated.
+
+      Round 2
+                     Before  Transfer  After
+        Ann               5         0      5
+        Bo                4        +2      6
+        Cy                3        -3      0
+        (exhausted)       0        +1      1
+        (invalid)         1         0      1
+
+        Bundle  Teller  From Cy to
+        east    Pat     Bo 2
+        west    Pat     (exhausted) 1
+
+        Reconciled by Pat: 11 votes + 1 exhausted + 1 invalid = 13 cast.
+        Bo is elected, with 6 of the 11 votes in play.
+
+      """
+    expect run_command("sheet count") == CommandResult { stdout: shown }
+  })
+}
+
+fn mismatch(round: Int, bundle: Str) -> CommandResult {
+  refusal("round {round}'s tally of {bundle} doesn't match its sealed ballots")
+}
+
+test "there's no sheet if two candidates' names have been swapped" with scenarios {
+  with_finished_count(() => {
+    write_file("count/count.json", finished.replace(`"Ann","Bo"`, `"Bo","Ann"`))
+    expect run_command("sheet count") == mismatch(1, "east")
+  })
+}
+
+test "there's no sheet if a transfer has been forged" with scenarios {
+  with_finished_count(() => {
+    forged = finished
+      .replace(`[3,3,0],"exhausted":1`, `[3,4,0],"exhausted":0`)
+      .replace(`[5,6,0],"exhausted":1`, `[5,7,0],"exhausted":0`)
+    write_file("count/count.json", forged)
+    expect run_command("sheet count") == mismatch(2, "west")
+  })
+}
+
+test "there's no sheet if a sealed bundle has been altered" with scenarios {
+  with_finished_count(() => {
+    write_file("count/sealed/west", "Ann > Bo\nAnn\nAnn\nBo\nBo\nBo > Cy\nCy\n")
+    expect run_command("sheet count")
+      == refusal("count/sealed/west has changed since it was sealed")
+  })
+}
