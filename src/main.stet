@@ -30,6 +30,26 @@ claim before Count.post(state, ticket, counted) {
   }
 }
 
+// Every tally on a sheet is what its bundle's sealed ballots give, for those standing in that
+// round.
+claim before sheet.write(state) {
+  every bundle in 0..state.election.bundles.size { is_borne_out(state, bundle) }
+}
+
+// Whether a text with this bundle's SHA-256 has been read, and has its number of ballots and its
+// tally in every round that's over.
+spec fn is_borne_out(state: Count, bundle: Int) -> Bool {
+  poll = state.election
+  any papers.read(text, candidates) returned found {
+    election.fingerprint(text) == poll.bundles[bundle].sha256
+      and candidates == poll.candidates
+      and found.ballots.size == poll.bundles[bundle].ballots
+      and every at, round in state.rounds {
+        round.postings[bundle].tally.is_of(found.ballots, state.dropped[..at])
+      }
+  }
+}
+
 // Only the chair's command settles a tie.
 claim never uses Count.break_tie except [oversight.decide]
 
