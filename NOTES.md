@@ -3,7 +3,6 @@
 ## Open questions about the spec
 SPEC.md is a short brief. These are for the owner, and each says what the program does meanwhile.
 
-- **Should the sheet be checked against the ballots?** It's printed from count.json alone. Someone who swaps two candidates' names there gets a sheet with the wrong winner, and with the right SHA-256 for each bundle. `sheet` could recount the sealed bundles and refuse that, but every observer would then have to be able to read the ballots.
 - **Should two bundles with the same text be refused?** They're accepted, since two small ones may well be alike. So if a copy of a bundle, or a link to it, is given in place of another of the same size, its ballots are counted twice. The only sign is a repeated SHA-256 on the sheet. `open` could warn, or refuse.
 
 ## Rules that must always hold
@@ -18,6 +17,7 @@ SPEC.md is a short brief. These are for the owner, and each says what the progra
 9. The count never goes on once it's decided.
 10. Each ballot line is one ballot, with its choices in the order written.
 11. Every claim that ends without a result is recorded, and the record is kept.
+12. Every tally on a printed sheet is what that bundle's sealed ballots give, for those standing in that round.
 
 ## Other rules
 - The count ends as soon as one candidate has more than half of the votes still in play, which leaves out exhausted and invalid ballots. If no ballot is valid, nobody is elected.
@@ -30,6 +30,7 @@ SPEC.md is a short brief. These are for the owner, and each says what the progra
 - `open` refuses a folder that already has a count, or in which it would overwrite a different file: a sealed/NAME that isn't that bundle, or a claims.lock that isn't empty.
 - If a count is removed and another is opened in its folder, a teller who was at a prompt can't post there, unless the same claim is held there and the tally would be the same.
 - If a sealed copy has been altered, a teller who claims it stops with an error, and is recorded as having left. Each teller who is free then does the same, so the count stands still until the copy is restored.
+- `sheet` reports the first bundle that isn't as it was sealed. If they all are, it reports the earliest round with a false tally, and the first such bundle in it. It doesn't check the tallies of the open round, which it doesn't show.
 - One candidate is eliminated each round, even if several have no votes.
 - A teller who answers no isn't offered that bundle again in that round, unless they leave and rejoin. Another teller's yes is enough to post it.
 - The sheet lists each claim that was disputed, left or reassigned, once its round is over, and `status` lists those of the open round.

@@ -54,6 +54,11 @@ Tellers with different logins all need to be able to write the folder and its fi
 
 The 2 in that mode gives new files the folder's group, and not your own. Later commands keep each file's mode and group, whatever the umask of whoever runs them.
 
+## What a sheet vouches for
+Before it prints anything, `sheet` checks each sealed bundle, and recounts it for every round that's over. It refuses if a bundle is missing, unreadable or altered, or hasn't its recorded number of ballots, or if a saved tally differs from the recount. So observers have to be able to read the ballots in sealed/, which name no voter. `sheet` writes nothing and waits for nobody. The other commands don't recount, so the winner that `status` or `tell` names comes from count.json alone.
+
+A forger who rewrites the bundles too is only caught by an earlier sheet's SHA-256s. So print a sheet as the count opens, and keep it. Every later one has to begin with just the same candidates, ballots cast and table of bundles, which also shows up a candidate or a bundle that has been taken out.
+
 ## How the processes cooperate
 The whole state is in count.json, which is changed under a lock on the folder, and replaced by a synced rename. A claim is a numbered ticket there. Its teller also locks that byte of claims.lock, which the kernel releases however the process ends, so no claim depends on a timeout. Tellers who are waiting sleep on inotify.
 
@@ -82,6 +87,7 @@ For the commands:
 - A teller only takes over a claim whose lock the kernel has reported free, and it's recorded as left.
 - Only `decide` breaks a tie, and only against the candidate that it finds for the name given. If it succeeds, the ruling has been saved.
 - `open` only writes a file that it found to be missing, or to have the same bytes already.
+- `sheet` writes no file.
 - Each change to a count is saved with all that was read after the folder was locked: its rounds, eliminations, posted tallies and lapsed claims.
 
 These are about one process. That the lock keeps other processes out until the save is only tested. Nothing proves that a command finishes, or never panics.
@@ -89,15 +95,16 @@ These are about one process. That the lock keeps other processes out until the s
 ## What's checked as it runs
 Each time count.json is read, it's refused unless its totals add up, its eliminations were of last-placed candidates and came before the count was decided, its claims add up to the number issued, and no lapsed claim is still held. Each time a bundle is read, it's refused unless it has the SHA-256 that it was sealed with. Before a teller posts, they check that the folder still has the same election, with the same candidates eliminated. The proof about a counted tally rests on those last two checks.
 
-None of that stops someone who may write to the folder from forging a consistent count. Saved tallies aren't compared with their bundles again.
+Each time a sheet is printed, its tallies are compared with a recount. It's proved that no sheet is made unless each of them is what a text with that bundle's SHA-256 gives, for those standing in that round, and that the comparison never calls a true tally false.
 
 ## What's only tested
 - Which words mean yes, no and quit, finding a candidate or a bundle by its name, and which reason is given for an invalid ballot.
 - That `open` records the size and SHA-256 of the files that it was given.
 - The text of the prompt, `status` and the sheet, including that each lapsed claim is listed under its own round. The sheet's rounds are compared with following each paper by hand, in random elections.
+- Which fault `sheet` reports when there are several, and that it waits for nobody.
 - That what was typed before a tally appeared can't confirm it. That's tried at a real terminal.
 - That a count runs to its end with the right result. It's compared with a count by hand, under random orders of claims, posts and reassignments.
 - Locking, surviving a crash, waking and taking over from a teller who has gone. They're tested with simulated races, kills and power cuts, and with real processes and signals.
 - The mode and group of every file, after each kind of change and under several umasks. All the tests run under one login, so none has a second user open the files.
 
-Eight tellers who answered at once counted a million ballots in 100 bundles, with ten candidates, in about 3 seconds. Each change rewrites count.json, so the time grows with the square of the number of bundles: 500 took 13 seconds.
+Eight tellers who answered at once counted a million ballots in 100 bundles, with ten candidates, in about 3 seconds. Each change rewrites count.json, so the time grows with the square of the number of bundles: 500 took 13 seconds. `sheet` recounts that million in about half a second.

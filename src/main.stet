@@ -2,6 +2,7 @@
 import cli
 import io
 import system
+import ./audit
 import ./count { Count }
 import ./election { Bundle, Election, Name, SetupError }
 import ./oversight
@@ -33,21 +34,7 @@ claim before Count.post(state, ticket, counted) {
 // Every tally on a sheet is what its bundle's sealed ballots give, for those standing in that
 // round.
 claim before sheet.write(state) {
-  every bundle in 0..state.election.bundles.size { is_borne_out(state, bundle) }
-}
-
-// Whether a text with this bundle's SHA-256 has been read, and has its number of ballots and its
-// tally in every round that's over.
-spec fn is_borne_out(state: Count, bundle: Int) -> Bool {
-  poll = state.election
-  any papers.read(text, candidates) returned found {
-    election.fingerprint(text) == poll.bundles[bundle].sha256
-      and candidates == poll.candidates
-      and found.ballots.size == poll.bundles[bundle].ballots
-      and every at, round in state.rounds {
-        round.postings[bundle].tally.is_of(found.ballots, state.dropped[..at])
-      }
-  }
+  every bundle in 0..state.election.bundles.size { audit.is_borne_out(state, bundle) }
 }
 
 // Only the chair's command settles a tie.
@@ -123,6 +110,14 @@ fn open_count(folder: Store, files: [cli.File], options: Open) {
   )
 }
 
+fn print_sheet(folder: Store) {
+  claim never uses files except [files.read]
+
+  state = folder.load()
+  audit.check(folder, state)
+  io.write_stdout(sheet.write(state))
+}
+
 fn run(command: Command) {
   claim before oversight.decide(_, name) { command is :decide(_, given) and name == given.loser }
 
@@ -134,7 +129,7 @@ fn run(command: Command) {
       io.write_stdout(oversight.reassign(Store.new(folder.path()), bundle))
     :decide(folder, ruling) =>
       io.write_stdout(oversight.decide(Store.new(folder.path()), ruling.loser))
-    :sheet(folder) => io.write_stdout(sheet.write(Store.new(folder.path()).load()))
+    :sheet(folder) => print_sheet(Store.new(folder.path()))
   }
 }
 

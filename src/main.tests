@@ -3,7 +3,7 @@ import json
 import tasks
 import server/scenarios {
   CommandResult, HostProcess, power_loss, wait, remove_file, becomes_true, start_command,
-  check_all_or_nothing, check_concurrent, read_file, run_command, write_file,
+  check_all_or_nothing, check_concurrent, main_host, read_file, run_command, write_file,
 }
 import ./tally { Tally }
 
@@ -657,17 +657,15 @@ fn mismatch(round: Int, bundle: Str) -> CommandResult {
 
 test "there's no sheet if two candidates' names have been swapped" with scenarios {
   with_finished_count(() => {
-    write_file("count/count.json", finished.replace(`"Ann","Bo"`, `"Bo","Ann"`))
+    forge(`"Ann","Bo"`, `"Bo","Ann"`)
     expect run_command("sheet count") == mismatch(1, "east")
   })
 }
 
 test "there's no sheet if a transfer has been forged" with scenarios {
   with_finished_count(() => {
-    forged = finished
-      .replace(`[3,3,0],"exhausted":1`, `[3,4,0],"exhausted":0`)
-      .replace(`[5,6,0],"exhausted":1`, `[5,7,0],"exhausted":0`)
-    write_file("count/count.json", forged)
+    forge(`[3,3,0],"exhausted":1`, `[3,4,0],"exhausted":0`)
+    forge(`[5,6,0],"exhausted":1`, `[5,7,0],"exhausted":0`)
     expect run_command("sheet count") == mismatch(2, "west")
   })
 }
@@ -677,5 +675,87 @@ test "there's no sheet if a sealed bundle has been altered" with scenarios {
     write_file("count/sealed/west", "Ann > Bo\nAnn\nAnn\nBo\nBo\nBo > Cy\nCy\n")
     expect run_command("sheet count")
       == refusal("count/sealed/west has changed since it was sealed")
+  })
+}
+
+test "the sheet needs every sealed bundle, however far the count has got" with scenarios {
+  with_count(() => {
+    _ = tell("Pat", each("", "y y", always_yes))
+    (file, text) = each(("count/sealed/east", east), ("count/sealed/west", west))
+    good = run_command("sheet count")
+    expect good.exit_code == 0
+
+    for altered in [[], concat([text, "\n"]), concat([text, [0xff]])] {
+      write_file(file, altered)
+      expect run_command("sheet count") == refusal("{file} has changed since it was sealed")
+    }
+
+    remove_file(file)
+    expect run_command("sheet count") == refusal("{file}: no such file or folder")
+    write_file(file, text)
+    expect run_command("sheet count") == good
+    main_host().edit_disk(disk => { disk.denied = [file] })
+    expect run_command("sheet count") == refusal("{file}: access is denied")
+  })
+}
+
+fn forge(from: Str, to: Str) {
+  saved = read_file("count/count.json") else panic("the count was opened")
+  expect saved.count(from) == 1
+  write_file("count/count.json", saved.replace(from, to))
+}
+
+test "there's no sheet if a bundle hasn't its recorded number of ballots" with scenarios {
+  with_count(() => {
+    recorded = each(6, 8)
+    forge(`"ballots":7`, `"ballots":` + "{recorded}")
+    forge(`"cast":13`, `"cast":` + "{6 + recorded}")
+    expect run_command("sheet count")
+      == refusal("the sealed bundle west has 7 ballots, but the count records {recorded}")
+  })
+}
+
+test "a missing bundle is reported before an earlier bundle's false tally" with scenarios {
+  with_finished_count(() => {
+    forge(`"Ann","Bo"`, `"Bo","Ann"`)
+    remove_file("count/sealed/west")
+    expect run_command("sheet count") == refusal("count/sealed/west: no such file or folder")
+  })
+}
+
+// The true tally of each bundle in each round, in order, and one in which a ballot has gone astray.
+const true_and_false: List<(Tally, Tally)> = [
+  (Tally { votes: [2, 1, 2], invalid: 1 }, Tally { votes: [2, 2, 1], invalid: 1 }),
+  (Tally { votes: [3, 3, 1] }, Tally { votes: [2, 3, 2] }),
+  (Tally { votes: [2, 3, 0], invalid: 1 }, Tally { votes: [3, 2, 0], invalid: 1 }),
+  (Tally { votes: [3, 3, 0], exhausted: 1 }, Tally { votes: [3, 4, 0] }),
+]
+
+test "the sheet names the first false tally of a round that's over, and status doesn't recount"
+    with scenarios {
+  with_count(() => {
+    var state = saved_count(), first_false: CommandResult? = none
+    for at, (honest, forged) in true_and_false {
+      is_forged = each(false, true)
+      if is_forged and first_false is none {
+        first_false = mismatch(at / 2 + 1, ["east", "west"][at % 2])
+      }
+
+      ticket = state.claim_bundle(at % 2, "Pat") else panic("the round is open")
+      state.post(ticket, if is_forged { forged } else { honest })
+      _ = state.break_tie(2)  // Cy goes out, even if a forgery has made it a tie.
+      before = run_command("sheet count")
+      write_file("count/count.json", json.encode(state))
+      shown = run_command("sheet count")
+      if at % 2 == 0 {
+        expect shown == before
+      } else if first_false is some(refused) {
+        expect shown == refused
+      } else {
+        expect shown.exit_code == 0
+      }
+
+      expect run_command("status count").exit_code == 0
+    }
   })
 }

@@ -158,12 +158,18 @@ pub fn Store.read_bundle(self, bundle: Bundle) -> Text {
   claim if succeeds { election.fingerprint(result) == bundle.sha256 }
 
   file = @sealed_file(bundle.name)
-  text = io.read_text(file)
-  if election.fingerprint(text) != bundle.sha256 {
+
+  // Reading a named pipe would wait for a writer.
+  if io.stat(file) is some(found) and found.kind is not :file | :folder {
+    fail io.error(file, :not_file)
+  }
+
+  contents = io.read(file)
+  if election.fingerprint(contents) != bundle.sha256 {
     fail Problem { message: "{file.display()} has changed since it was sealed" }
   }
 
-  text
+  contents.into_text() else fail io.error(file, :not_utf8)
 }
 
 fn Store.save(self, state: Count) {

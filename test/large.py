@@ -74,4 +74,6 @@ for at, counted in enumerate(count["rounds"]):
         assert piles[loser] == min(piles[name] for name in standing)
         standing.remove(loser)
 
+began = time.monotonic()
 assert f"{max(standing, key=piles.get)} is elected" in run("sheet", "count")
+print(f"recounted for the sheet in {time.monotonic() - began:.1f} s")

@@ -62,3 +62,11 @@ await sheet "$(sha256sum east | cut -d' ' -f1)"
 await sheet 'Bundle east: Pat left without posting.'
 await sheet 'Bundle west: Sam had the claim reassigned.'
 await sheet 'Cy is elected, with 4 of the 7 votes in play.'
+
+# The sheet waits for nobody: not for the folder's lock, nor for a pipe in a bundle's place.
+flock count timeout 30 "$PROGRAM" sheet count | cmp - sheet
+rm count/sealed/west
+mkfifo count/sealed/west
+timeout 30 "$PROGRAM" sheet count > refused 2>&1 || echo "exit $?" >> refused
+await refused "tellers: count/sealed/west: it's a pipe"
+grep -qx 'exit 1' refused
