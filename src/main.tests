@@ -759,3 +759,27 @@ test "the sheet names the first false tally of a round that's over, and status d
     }
   })
 }
+
+const replaced = "tellers: the folder now holds a different count, so nothing was posted\n"
+const removed = "tellers: count has no count in it\n"
+
+fn remove_folder() {
+  main_host().run_function(() => io.remove_tree("count") catch e { panic("{e}") })
+}
+
+test "a reassigned teller can't post in a count that was opened again" with scenarios {
+  with_bundles(() => {
+    open_east = "open count --cast 6 -c Ann -c Bo -c Cy box/east"
+    _ = run_command(open_east)
+    pat = teller_at("Pat", 1, "east")
+    _ = run_command("reassign count east")
+    remove_folder()
+    _ = run_command(open_east)
+    _ = teller_at(each("Pat", "Sam"), 1, "east")
+    before = saved_count()
+    pat.type_text("y\n")
+    wait(1s)
+    expect pat.stderr() == replaced and pat.wait_for_exit(1s) == 1
+    expect saved_count() == before
+  })
+}
