@@ -1,5 +1,6 @@
 // These tests run the real main on a simulated machine.
 import json
+import sim
 import tasks
 import server/scenarios {
   CommandResult, HostProcess, power_loss, wait, remove_file, becomes_true, start_command,
@@ -781,5 +782,92 @@ test "a reassigned teller can't post in a count that was opened again" with scen
     wait(1s)
     expect pat.stderr() == replaced and pat.wait_for_exit(1s) == 1
     expect saved_count() == before
+  })
+}
+
+// Unlike `remove_folder`, this works while the machine's processes are paused.
+fn move_folder(from: Path, to: Path) {
+  main_host().edit_disk(disk => {
+    with Fs = edit disk { expect Fs.rename(:path(from), :path(to)) is :done }
+  })
+}
+
+type Removal = count_file | folder | moved_away
+
+fn remove_count(how: Removal) {
+  match how {
+    :count_file => remove_file("count/count.json")
+    :folder => remove_folder()
+    :moved_away => move_folder("count", "old")
+  }
+}
+
+// What takes the place of a count that has been removed.
+type Successor = nothing | fresh | with_namesake | with_dead_teller | over
+
+fn open_successor(kind: Successor) {
+  if kind is :nothing { return }
+  expect run_command(open_command).exit_code == 0
+  match kind {
+    :nothing | :fresh => {}
+    :with_namesake => _ = teller_at("Pat", 1, "east")
+    :with_dead_teller => teller_at("Pat", 1, "east").signal(:kill)
+    :over => _ = tell("Lee", always_yes)
+  }
+}
+
+test "a teller whose count has gone stops, whether waiting or at a prompt, and changes nothing"
+    with scenarios {
+  with_count(() => {
+    pat = teller_at("Pat", 1, "east")
+    answer = each("y\n", "n\n", "q\n", "")
+    if answer.is_empty() {
+      _ = teller_at("Sam", 1, "west")
+      pat.type_text("y\n")
+      expect_output(pat, "Waiting")
+    }
+
+    pat.signal(:stop)
+    remove_count(each(Removal.all))
+    successor = each(Successor.all)
+    open_successor(successor)
+    (saved, shown) = (read_file("count/count.json"), pat.stdout())
+    pat.signal(:cont)
+    pat.type_text(answer)
+    wait(3s)
+    expect read_file("count/count.json") == saved and pat.stdout() == shown
+    expect pat.stderr() == if successor is :nothing { removed } else { replaced }
+    expect pat.wait_for_exit(1s) == 1
+  })
+}
+
+test "a teller leaves a new folder alone, at whatever moment it takes the place of theirs"
+    with scenarios {
+  with_count(() => {
+    _ = tell("Sam", "y y y")
+    _ = run_command(open_command.replace("open count", "open spare"))
+    fresh = read_file("spare/count.json")
+    is_emptied = each(false, true)
+    operation = each(1..=120)
+    (pat, swapped) = sim.pause_at_file_operation(
+      operation,
+      1m,
+      () => tell("Pat", "y"),
+      _ => {
+        if is_emptied {
+          for name in ["count.json", "claims.lock", "sealed/west"] { remove_file("count/{name}") }
+        }
+
+        move_folder("count", "old")
+        move_folder("spare", "count")
+      },
+    )
+
+    if operation == 120 { expect swapped is none }  // So no operation was left out.
+    has_joined_new = pat.stdout.starts_with("\nRound 1") and operation == 1
+    if swapped is none or has_joined_new { return }
+    expect read_file("count/count.json") == fresh
+    has_finished_old = pat.stdout.ends_with("Bo is elected.\n")
+    expect (pat.exit_code, pat.stderr) == if has_finished_old { (0, "") } else { (1, replaced) }
   })
 }

@@ -19,6 +19,11 @@ type Teller { folder: Store, name: Name, disputed: Set<(Size, Size)> = Set() }
 
 // Returns when the count is over, or the teller quits.
 pub fn work(folder: Store, name: Name) {
+  // Whatever a teller saves is of the same election as all that they've read, from joining onward.
+  claim before Store.save(_, now) {
+    every Store.load returned seen { seen.election == now.election }
+  }
+
   var teller = Teller { folder, name }, activity = folder.watch(), last_notice = ""
   loop {
     match folder.claim_bundle((edit state) => teller.claim_next(edit state)) {
