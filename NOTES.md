@@ -18,6 +18,7 @@ SPEC.md is a short brief. These are for the owner, and each says what the progra
 10. Each ballot line is one ballot, with its choices in the order written.
 11. Every claim that ends without a result is recorded, and the record is kept.
 12. Every tally on a printed sheet is what that bundle's sealed ballots give, for those standing in that round.
+13. A teller only ever changes the count that they joined.
 
 ## Other rules
 - The count ends as soon as one candidate has more than half of the votes still in play, which leaves out exhausted and invalid ballots. If no ballot is valid, nobody is elected.
@@ -28,7 +29,8 @@ SPEC.md is a short brief. These are for the owner, and each says what the progra
 - A bundle is known by its file's name, so two can't share one. A bundle may be empty.
 - `open` copies the bundles into the count's folder, and later edits to the originals change nothing. It lists each invalid ballot, and so does the teller's prompt in round 1. To correct a typing mistake, open a new count in another folder.
 - `open` refuses a folder that already has a count, or in which it would overwrite a different file: a sealed/NAME that isn't that bundle, or a claims.lock that isn't empty.
-- If a count is removed and another is opened in its folder, a teller who was at a prompt can't post there, unless the same claim is held there and the tally would be the same.
+- Each `open` makes a different count, even from the same input. A teller whose count has been replaced or removed exits with 1, and says which: at once if they were waiting, or else when they answer, whatever the answer is.
+- A copy of a count's folder is the same count. So are two counts of the same input that were both opened before counts had ids. Stop the tellers before you put one in the other's place.
 - If a sealed copy has been altered, a teller who claims it stops with an error, and is recorded as having left. Each teller who is free then does the same, so the count stands still until the copy is restored.
 - `sheet` reports the first bundle that isn't as it was sealed. If they all are, it reports the earliest round with a false tally, and the first such bundle in it. It doesn't check the tallies of the open round, which it doesn't show.
 - One candidate is eliminated each round, even if several have no votes.

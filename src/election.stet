@@ -18,10 +18,13 @@ fn is_name(text: Str) -> Bool {
 
 pub data Bundle { name: Name, ballots: Size, sha256: Text }
 
+// `id` is drawn at random by `open`, so that two counts of the same ballots have different
+// elections. It's none in a count from before there were ids.
 pub type Election {
   pub readonly candidates: List<Name>,
   pub readonly bundles: List<Bundle>,
   pub readonly cast: Size,
+  pub readonly id: Text? = none,
 }
   claim @bundles.size > 0
   claim @bundles.sum(bundle => bundle.ballots) == @cast
@@ -51,9 +54,17 @@ pub SetupError is Shown {
 }
 
 // `cast` comes from the meeting's register, so it shows up a bundle that was left out.
-pub fn Election.new(candidates: [Name], bundles: [Bundle], cast: Size) -> Election {
+pub fn Election.new(
+  candidates: [Name],
+  bundles: [Bundle],
+  cast: Size,
+  id: Text? = none,
+) -> Election {
   claim if succeeds {
-    result.candidates == candidates and result.bundles == bundles and result.cast == cast
+    result.candidates == candidates
+      and result.bundles == bundles
+      and result.cast == cast
+      and result.id == id
   }
 
   // No name on a ballot could mean two candidates, and no two bundles share a sealed file.
@@ -73,7 +84,7 @@ pub fn Election.new(candidates: [Name], bundles: [Bundle], cast: Size) -> Electi
 
   found = bundles.sum(bundle => bundle.ballots)
   if found != cast { fail SetupError.miscounted(found, cast) }
-  Election { candidates, bundles, cast }
+  Election { candidates, bundles, cast, id }
 }
 
 spec fn are_different(names: [Name]) -> Bool {

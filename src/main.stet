@@ -1,5 +1,6 @@
 // The command line. The rules of the count are in count.stet.
 import cli
+import codec
 import io
 import system
 import ./audit
@@ -90,6 +91,11 @@ Tell is cli.Cli { name as "--as NAME" }
 Decide is cli.Cli { loser as "--drop NAME" }
 
 fn open_count(folder: Store, files: [cli.File], options: Open) {
+  // Each count gets its own id, whatever its input.
+  claim before Store.create(_, new, _) {
+    last Random.bytes(16) returned drawn and new.election.id == codec.hex(drawn)
+  }
+
   var bundles = List<Bundle>(), contents = List<Text>(), warnings = ""
   for file in files {
     text = io.read_text(file.path())
@@ -103,7 +109,8 @@ fn open_count(folder: Store, files: [cli.File], options: Open) {
     contents.push(text)
   }
 
-  folder.create(Count.new(Election.new(options.candidates, bundles, options.cast)), contents)
+  id = codec.hex(Random.bytes(16))
+  folder.create(Count.new(Election.new(options.candidates, bundles, options.cast, id)), contents)
   io.write_stdout(
     "{warnings}Sealed {options.cast.with_noun("ballot")} in {bundles.size.with_noun("bundle")}. "
       + "Round 1 is open.\n"

@@ -871,3 +871,21 @@ test "a teller leaves a new folder alone, at whatever moment it takes the place 
     expect (pat.exit_code, pat.stderr) == if has_finished_old { (0, "") } else { (1, replaced) }
   })
 }
+
+test "a count that an earlier version saved differs from one that's opened now" with scenarios {
+  with_count(() => {
+    write_file("count/count.json", half_done)
+    pat = teller_at("Pat", 2, "west")
+    remove_folder()
+    _ = run_command(open_command)
+    pat.type_text("y\n")
+    expect pat.wait_for_exit(1s) == 1 and pat.stderr() == replaced
+  })
+}
+
+test "a teller can't join where there's no folder, or no count" with scenarios {
+  with_bundles(() => {
+    folder = each("nowhere", "box", "box/east")
+    expect run_command("tell {folder} --as Pat") == refusal("{folder} has no count in it")
+  })
+}

@@ -8,7 +8,7 @@ import json
 import system { Disk }
 import ./changes { Changes }
 import ./count { Count, Ticket }
-import ./election { Bundle }
+import ./election { Bundle, Election }
 import ./problem { Problem }
 
 pub type Store { top: Path }
@@ -66,7 +66,7 @@ fn check_not_in_the_way(file: Path, text: Str) {
 }
 
 pub fn Store.load(self) -> Count {
-  saved = io.read(@count_file()) catch io.Error { reason: :missing, .. } {
+  saved = io.read(@count_file()) catch io.Error { reason: :missing | :not_folder, .. } {
     fail Problem { message: "{@top.display()} has no count in it" }
   }
 
@@ -95,8 +95,13 @@ pub type Hold { pub readonly ticket: Ticket, pub readonly state: Count, lock: io
 // `idle` has the count, which has no bundle for this teller.
 pub type Offer = claimed(Hold) | idle(Count)
 
-// Takes back the bundles of any tellers who have gone, and then lets `choose` claim one.
-pub fn Store.claim_bundle(self, choose: fn(edit Count) -> Ticket?) -> Offer {
+pub const different_count = Problem {
+  message: "the folder now holds a different count, so nothing was posted",
+}
+
+// Takes back the bundles of any tellers who have gone, and then lets `choose` claim one. It does
+// neither unless the count is the one that the teller joined.
+pub fn Store.claim_bundle(self, joined: Election, choose: fn(edit Count) -> Ticket?) -> Offer {
   // A claim is only taken back here if the kernel says that its lock is free, and is recorded as
   // left.
   claim before Count.release(_, lost, why) {
@@ -105,6 +110,7 @@ pub fn Store.claim_bundle(self, choose: fn(edit Count) -> Ticket?) -> Offer {
 
   _lock = @lock()
   was = @load()
+  if was.election != joined { fail different_count }
   var state = copy was
   for abandoned in @abandoned_tickets(was) {
     invariant state.continues(was)

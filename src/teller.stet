@@ -4,7 +4,7 @@ import system
 import tasks
 import unix { InputMode }
 import ./count { Count, Lapse, Refusal, Ticket }
-import ./election { Name }
+import ./election { Election, Name }
 import ./papers { InvalidLine }
 import ./problem { Problem }
 import ./store { Hold, Store }
@@ -24,9 +24,18 @@ pub fn work(folder: Store, name: Name) {
     every Store.load returned seen { seen.election == now.election }
   }
 
+  joined = folder.load().election
+  work_on(joined, folder, name) catch failure {
+    // Any step may fail if the count has been removed or replaced, and then that's what to report.
+    if folder.load().election != joined { fail store.different_count }
+    fail failure
+  }
+}
+
+fn work_on(joined: Election, folder: Store, name: Name) {
   var teller = Teller { folder, name }, activity = folder.watch(), last_notice = ""
   loop {
-    match folder.claim_bundle((edit state) => teller.claim_next(edit state)) {
+    match folder.claim_bundle(joined, (edit state) => teller.claim_next(edit state)) {
       :claimed(hold) => {
         if teller.count_bundle(hold) is :quit { return }
         last_notice = ""
@@ -206,12 +215,10 @@ fn Teller.give_back(self, hold: Hold, reason: Lapse) {
 }
 
 // Someone may have removed the folder and opened a new count there, with the same ticket numbers.
-// Even if it's of the same election, the chair may have ruled another way on a tie.
+// Or they may have restored a copy of this one, in which the chair then ruled another way on a tie.
 fn check_same_count(now: Count, hold: Hold) {
   has_other_losers = now.holds(hold.ticket) and now.dropped != hold.state.dropped
-  if now.election != hold.state.election or has_other_losers {
-    fail Problem { message: "the folder now holds a different count, so nothing was posted" }
-  }
+  if now.election != hold.state.election or has_other_losers { fail store.different_count }
 }
 
 fn say(line: Str) { io.write_stdout("{line}\n") }
