@@ -31,6 +31,8 @@ SPEC.md is a short brief. These are for the owner, and each says what the progra
 - `open` refuses a folder that already has a count, or in which it would overwrite a different file: a sealed/NAME that isn't that bundle, or a claims.lock that isn't empty.
 - Each `open` makes a different count, even from the same input. A teller whose count has been replaced or removed exits with 1, and says which: at once if they were waiting, or else when they answer, whatever the answer is.
 - A copy of a count's folder is the same count. So are two counts of the same input that were both opened before counts had ids. Stop the tellers before you put one in the other's place.
+- A version from before ids can't read a count that has one.
+- count.json and claims.lock can't be symbolic links, and `open` follows none inside the folder. The folder itself may be one.
 - If a sealed copy has been altered, a teller who claims it stops with an error, and is recorded as having left. Each teller who is free then does the same, so the count stands still until the copy is restored.
 - `sheet` reports the first bundle that isn't as it was sealed. If they all are, it reports the earliest round with a false tally, and the first such bundle in it. It doesn't check the tallies of the open round, which it doesn't show.
 - One candidate is eliminated each round, even if several have no votes.

@@ -62,6 +62,8 @@ A forger who rewrites the bundles too is only caught by an earlier sheet's SHA-2
 ## How the processes cooperate
 The whole state is in count.json, which is changed under a lock on the folder, and replaced by a synced rename. A claim is a numbered ticket there. Its teller also locks that byte of claims.lock, which the kernel releases however the process ends, so no claim depends on a timeout. Tellers who are waiting sleep on inotify.
 
+`open` gives each count a random id, and a teller compares it with the one that they joined before each change. Files are written through the handle of the folder that was locked, so nothing lands in another folder that has just taken its name.
+
 ## What's proved
 These hold for the rules in src/count.stet and the modules that it uses:
 - In every round, the candidates' votes plus the exhausted and invalid ballots equal the ballots cast, and each total is the sum of what was posted for the bundles.
@@ -85,6 +87,7 @@ For the commands:
 - A tally is posted only after the prompt for that same tally has read an answer that was understood as yes.
 - A teller's no is recorded as a dispute, their quit as leaving, and `reassign` as a reassignment, unless the claim was already lost. That record, or a posted tally, is saved before the command goes on.
 - A teller only takes over a claim whose lock the kernel has reported free, and it's recorded as left.
+- A teller only saves a count with the id, candidates and bundles that they found on joining. `open` makes each id from 16 fresh random bytes.
 - Only `decide` breaks a tie, and only against the candidate that it finds for the name given. If it succeeds, the ruling has been saved.
 - `open` only writes a file that it found to be missing, or to have the same bytes already.
 - `sheet` writes no file.
@@ -105,6 +108,7 @@ Each time a sheet is printed, its tallies are compared with a recount. It's prov
 - That what was typed before a tally appeared can't confirm it. That's tried at a real terminal.
 - That a count runs to its end with the right result. It's compared with a count by hand, under random orders of claims, posts and reassignments.
 - Locking, surviving a crash, waking and taking over from a teller who has gone. They're tested with simulated races, kills and power cuts, and with real processes and signals.
+- That a save goes to the folder that was read, and what a teller says when their count is removed or replaced. The folder is swapped before each of a teller's file operations in turn.
 - The mode and group of every file, after each kind of change and under several umasks. All the tests run under one login, so none has a second user open the files.
 
 Eight tellers who answered at once counted a million ballots in 100 bundles, with ten candidates, in about 3 seconds. Each change rewrites count.json, so the time grows with the square of the number of bundles: 500 took 13 seconds. `sheet` recounts that million in about half a second.

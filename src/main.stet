@@ -43,20 +43,22 @@ claim never uses Count.break_tie except [oversight.decide]
 
 // Whatever is saved continues the count that was read since the folder was locked, unless there was
 // none. So a stale copy can't undo another teller's work.
-claim before Store.save(_, now) inside Store.create, Store.update, Store.claim_bundle {
+claim before store.Locked.save(_, now) inside Store.create, Store.update, Store.claim_bundle {
   Store.lock returned _
     and after Store.lock returned _ {
-      (last Store.load returned was and now.continues(was)) or last io.exists returned false
+      (last Store.load_locked returned was and now.continues(was))
+        or last io.Folder.exists returned false
     }
 }
 
 // Nothing else writes to the folder. The rest of these only read and lock.
 claim never uses files except [
-  Store.save,
+  store.Locked.save,
   Store.create,
   files.read,
-  io.lock,
-  io.open_to_write,
+  io.Folder.open_to_edit,
+  io.Folder.lock,
+  io.Folder.open_to_write,
   system.Disk.lock,
 ]
 

@@ -33,7 +33,9 @@ pub fn reassign(folder: Store, name: Str) -> Text {
   claim before Count.release(found, lost, _) { found.election.find_bundle(name) == lost.bundle }
   claim if succeeds {
     Count.release(reason: :reassigned) returned true
-      and after Count.release(changed, _, _) returned true { Store.save(state: changed) returned _ }
+      and after Count.release(changed, _, _) returned true {
+        store.Locked.save(state: changed) returned _
+      }
   }
 
   folder.update((edit state) => {
@@ -53,7 +55,9 @@ pub fn decide(folder: Store, name: Str) -> Text {
   // If it says that someone is eliminated, the ruling is saved.
   claim if succeeds {
     Count.break_tie returned true
-      and after Count.break_tie(changed, _) returned true { Store.save(state: changed) returned _ }
+      and after Count.break_tie(changed, _) returned true {
+        store.Locked.save(state: changed) returned _
+      }
   }
 
   folder.update((edit state) => {

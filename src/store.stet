@@ -15,63 +15,86 @@ pub type Store { top: Path }
 
 pub fn Store.new(top: Path) -> Store { Store { top } }
 
-fn Store.count_file(self) -> Path { "{@top}/count.json" }
-fn Store.claims_file(self) -> Path { "{@top}/claims.lock" }
-fn Store.sealed_file(self, name: Str) -> Path { "{@top}/sealed/{name}" }
+const count_file = "count.json"
+const claims_file = "claims.lock"
+const sealed_folder = "sealed"
 
-// The kernel releases the lock however this process ends, so it's never left stale.
-fn Store.lock(self) -> io.Lock { io.lock("{@top}/") }
+fn sealed_file(bundle: Bundle) -> Text { "{sealed_folder}/{bundle.name}" }
+
+// Files are only written through the folder that was locked, since its path may lead to another by
+// then. The kernel releases the lock however this process ends, so it's never left stale.
+type Locked { folder: io.Folder, lock: io.Lock }
+
+fn Store.lock(self) -> Locked {
+  folder = io.Folder.open_to_edit("{@top}/")
+  lock = folder.lock()
+  Locked { folder, lock }
+}
 
 // `contents` has the text of each of the election's bundles.
 pub fn Store.create(self, new: Count, contents: [Text]) {
   // It only writes a file that it found to be missing, or to have the same bytes already.
-  claim before io.save(file, written, _) { loses_nothing(file, written) }
-  claim never uses files except [files.read, io.lock, io.make_folders, io.save]
+  claim before io.Folder.save(_, file, written, _, _) { loses_nothing(file, written) }
+  claim never uses files except [
+    files.read,
+    io.Folder.open_to_edit,
+    io.Folder.lock,
+    io.make_folders,
+    io.Folder.make_folders,
+    io.Folder.save,
+  ]
 
   io.make_folders(@top)
-  _lock = @lock()
-  if io.exists(@count_file()) {
+  locked = @lock()
+  if locked.folder.exists(count_file) {
     fail Problem { message: "{@top.display()} already has a count" }
   }
 
   bundles = new.election.bundles
   for at, bundle in bundles {
     invariant every done in 0..at {
-      loses_nothing(@sealed_file(bundles[done].name), contents[done].bytes)
+      loses_nothing(sealed_file(bundles[done]), contents[done].bytes)
     }
 
-    check_not_in_the_way(@sealed_file(bundle.name), contents[at])
+    locked.check_not_in_the_way(sealed_file(bundle), contents[at])
   }
 
-  check_not_in_the_way(@claims_file(), "")
+  locked.check_not_in_the_way(claims_file, "")
 
-  io.make_folders("{@top}/sealed")
-  for at, bundle in bundles { io.save(@sealed_file(bundle.name), contents[at]) }
-  io.save(@claims_file(), "")
-  @save(new)  // This comes last, so that a crash leaves no count that lacks a bundle.
+  locked.folder.make_folders(sealed_folder)
+  for at, bundle in bundles { locked.folder.save(sealed_file(bundle), contents[at]) }
+  locked.folder.save(claims_file, "")
+  locked.save(new)  // This comes last, so that a crash leaves no count that lacks a bundle.
 }
 
-spec fn loses_nothing(file: Path, written: [u8]) -> Bool {
-  io.exists(file) returned false
-    or io.read(file) failed io.Error { reason: :missing, .. }
-    or any io.read(path, _) returned had { path == file and had == written }
+spec fn loses_nothing(file: Str, written: [u8]) -> Bool {
+  io.Folder.exists(path: file) returned false
+    or io.Folder.read(path: file) failed io.Error { reason: :missing, .. }
+    or any io.Folder.read(_, path, _) returned had { path == file and had == written }
 }
 
 // A file that has the same text may be replaced, so that an `open` that crashed can be run again.
-fn check_not_in_the_way(file: Path, text: Str) {
-  had = io.read(file) catch io.Error { reason: :missing, .. } { return }
+fn Locked.check_not_in_the_way(self, file: Str, text: Str) {
+  had = @folder.read(file) catch io.Error { reason: :missing, .. } { return }
   if had != text.bytes {
-    fail Problem { message: "{file.display()} is in the way, so no count was opened" }
+    fail Problem { message: "{@folder.name_of(file)} is in the way, so no count was opened" }
   }
 }
 
-pub fn Store.load(self) -> Count {
-  saved = io.read(@count_file()) catch io.Error { reason: :missing | :not_folder, .. } {
+// This takes no lock, so the count may have changed by the time it returns.
+pub fn Store.load(self) -> Count { @load_by(() => io.read("{@top}/{count_file}")) }
+
+fn Store.load_locked(self, locked: Locked) -> Count {
+  @load_by(() => locked.folder.read(count_file))
+}
+
+fn Store.load_by(self, read_file: fn() -> List<u8> fails io.Error) -> Count {
+  saved = read_file() catch io.Error { reason: :missing | :not_folder, .. } {
     fail Problem { message: "{@top.display()} has no count in it" }
   }
 
   json.decode_saved<Count>(saved) catch e {
-    fail Problem { message: "{@count_file().display()} is damaged: {e}" }
+    fail Problem { message: "{@top.display()}/{count_file} is damaged: {e}" }
   }
 }
 
@@ -79,11 +102,11 @@ pub fn Store.watch(self) -> Changes { Changes.watch(@top) }
 
 // Changes the count while other processes wait. If `change` fails, nothing is saved.
 pub fn Store.update<R: Owned, E>(self, change: fn(edit Count) -> R fails E) -> R {
-  _lock = @lock()
-  was = @load()
+  locked = @lock()
+  was = @load_locked(locked)
   var now = copy was
   outcome = change(edit now)
-  if now != was { @save(now) }
+  if now != was { locked.save(now) }
   outcome
 }
 
@@ -108,11 +131,11 @@ pub fn Store.claim_bundle(self, joined: Election, choose: fn(edit Count) -> Tick
     why is :left and Disk.is_locked(at: lost.number) returned :unlocked
   } except [choose]
 
-  _lock = @lock()
-  was = @load()
+  locked = @lock()
+  was = @load_locked(locked)
   if was.election != joined { fail different_count }
   var state = copy was
-  for abandoned in @abandoned_tickets(was) {
+  for abandoned in locked.abandoned_tickets(was) {
     invariant state.continues(was)
 
     spec earlier = state
@@ -123,11 +146,11 @@ pub fn Store.claim_bundle(self, joined: Election, choose: fn(edit Count) -> Tick
   spec cleared = state
   chosen = choose(edit state)
   proof count.continues_across(was, cleared, state)
-  if state != was { @save(state) }
+  if state != was { locked.save(state) }
   ticket = chosen else return :idle(state)
 
   // The folder is still locked, so nobody can see the ticket before its byte is locked too.
-  lock = io.open_to_write(@claims_file(), create: false)
+  lock = locked.folder.open_to_write(claims_file, create: false)
   if Disk.lock(lock.handle, ticket.number, 1, :exclusive) is :failed(reason) {
     fail lock.error(reason)
   }
@@ -138,15 +161,17 @@ pub fn Store.claim_bundle(self, joined: Election, choose: fn(edit Count) -> Tick
 // Returns the count, and those of its tickets whose tellers have gone. It only has to read the
 // folder.
 pub fn Store.inspect(self) -> (Count, List<Ticket>) {
-  _lock = io.lock("{@top}/", shared: true)
-  state = @load()
-  abandoned = @abandoned_tickets(state)
+  folder = io.Folder.open_to_read("{@top}/")
+  lock = folder.lock(shared: true)
+  locked = Locked { folder, lock }
+  state = @load_locked(locked)
+  abandoned = locked.abandoned_tickets(state)
   (state, abandoned)
 }
 
 // The folder has to be locked, or a teller who has just posted would seem to have gone.
-fn Store.abandoned_tickets(self, state: Count) -> List<Ticket> {
-  claims = io.open(@claims_file())
+fn Locked.abandoned_tickets(self, state: Count) -> List<Ticket> {
+  claims = @folder.open(claims_file)
   var abandoned = List<Ticket>()
   for slot in state.slots {
     :claimed(ticket) = slot else continue
@@ -163,7 +188,7 @@ fn Store.abandoned_tickets(self, state: Count) -> List<Ticket> {
 pub fn Store.read_bundle(self, bundle: Bundle) -> Text {
   claim if succeeds { election.fingerprint(result) == bundle.sha256 }
 
-  file = @sealed_file(bundle.name)
+  file: Path = "{@top}/{sealed_folder}/{bundle.name}"
 
   // Reading a named pipe would wait for a writer.
   if io.stat(file) is some(found) and found.kind is not :file | :folder {
@@ -178,12 +203,12 @@ pub fn Store.read_bundle(self, bundle: Bundle) -> Text {
   contents.into_text() else fail io.error(file, :not_utf8)
 }
 
-fn Store.save(self, state: Count) {
+fn Locked.save(self, state: Count) {
   claim if succeeds {
-    any io.save(file, written, durable) returned _ {
-      file == @count_file() and written == json.encode(state).bytes and durable
+    any io.Folder.save(_, file, written, _, durable) returned _ {
+      file == count_file and written == json.encode(state).bytes and durable
     }
   }
 
-  io.save(@count_file(), json.encode(state))
+  @folder.save(count_file, json.encode(state))
 }

@@ -19,9 +19,9 @@ type Teller { folder: Store, name: Name, disputed: Set<(Size, Size)> = Set() }
 
 // Returns when the count is over, or the teller quits.
 pub fn work(folder: Store, name: Name) {
-  // Whatever a teller saves is of the same election as all that they've read, from joining onward.
-  claim before Store.save(_, now) {
-    every Store.load returned seen { seen.election == now.election }
+  // A teller only ever saves the count that they joined.
+  claim before store.Locked.save(_, now) {
+    Store.load returned _ and every Store.load returned seen { seen.election == now.election }
   }
 
   joined = folder.load().election
@@ -93,8 +93,10 @@ fn Teller.count_bundle(edit self, hold: Hold) -> Answer {
 
   // What that changed has been saved.
   claim if succeeds {
-    (after Count.post(changed, _, _) returned _ { Store.save(state: changed) returned _ })
-      and after Count.release(changed, _, _) returned true { Store.save(state: changed) returned _ }
+    (after Count.post(changed, _, _) returned _ { store.Locked.save(state: changed) returned _ })
+      and after Count.release(changed, _, _) returned true {
+        store.Locked.save(state: changed) returned _
+      }
   }
 
   state = hold.state
