@@ -889,3 +889,40 @@ test "a teller can't join where there's no folder, or no count" with scenarios {
     expect run_command("tell {folder} --as Pat") == refusal("{folder} has no count in it")
   })
 }
+
+// Starts a teller who posts east, and then waits for Sam.
+fn waiting_teller() -> HostProcess {
+  pat = teller_at("Pat", 1, "east")
+  _ = teller_at("Sam", 1, "west")
+  pat.type_text("y\n")
+  expect_output(pat, "Waiting")
+  pat
+}
+
+test "a waiting teller finds no count, in whatever order its files are removed" with scenarios {
+  with_count(() => {
+    pat = waiting_teller()
+    var files: List<Text> = ["count.json", "claims.lock", "sealed/east", "sealed/west"]
+    while not files.is_empty() {
+      at = each(0..files.size)
+      remove_file("count/{files.remove(at)}")
+      wait(100ms)
+    }
+
+    expect pat.wait_for_exit(100ms) == 1 and pat.stderr() == removed
+  })
+}
+
+test "a teller carries on if their folder is moved away and back" with scenarios {
+  with_count(() => {
+    pat = waiting_teller()
+    pat.signal(:stop)
+    move_folder("count", "old")
+    move_folder("old", "count")
+    pat.signal(:cont)
+    wait(1s)
+    expect pat.stderr() == ""
+    _ = run_command("reassign count west")
+    expect_output(pat, "Round 1, bundle west")
+  })
+}
