@@ -98,7 +98,7 @@ fn Store.load_by(self, read_file: fn() -> List<u8> fails io.Error) -> Count {
   }
 }
 
-pub fn Store.watch(self) -> Changes { Changes.watch(@top) }
+pub fn Store.watch(self) -> Changes { Changes.watch(@top, count_file) }
 
 // Changes the count while other processes wait. If `change` fails, nothing is saved.
 pub fn Store.update<R: Owned, E>(self, change: fn(edit Count) -> R fails E) -> R {

@@ -19,7 +19,7 @@ await() {
 # Starts a teller who reads answers from the pipe NAME.in and prints to NAME.out.
 join() {
   mkfifo "$1.in"
-  "$PROGRAM" tell count --as "$1" <> "$1.in" > "$1.out" &
+  "$PROGRAM" tell count --as "$1" <> "$1.in" > "$1.out" 2>&1 &
   started="$started $!"
 }
 
@@ -70,3 +70,31 @@ mkfifo count/sealed/west
 timeout 30 "$PROGRAM" sheet count > refused 2>&1 || echo "exit $?" >> refused
 await refused "tellers: count/sealed/west: it's a pipe"
 grep -qx 'exit 1' refused
+
+# Pat is at a prompt, and Sam and Lee are waiting, when the count is removed and opened again.
+# Only Lee looks in between.
+rm -r count ./*.in ./*.out
+"$PROGRAM" open count --cast 4 -c Ann -c Bo -c Cy east
+join Pat && pat=$!
+await Pat.out 'Round 1, bundle east'
+join Sam && sam=$!
+await Sam.out 'Waiting for other tellers'
+join Lee && lee=$!
+await Lee.out 'Waiting for other tellers'
+flock count -c "kill -STOP $sam"  # Sam mustn't be stopped with the folder locked.
+rm count/count.json
+await Lee.out 'tellers: count has no count in it'
+rm -r count
+"$PROGRAM" open count --cast 4 -c Ann -c Bo -c Cy east
+cp count/count.json fresh
+kill -CONT "$sam"
+echo y > Pat.in
+await Pat.out 'tellers: the folder now holds a different count, so nothing was posted'
+await Sam.out 'tellers: the folder now holds a different count, so nothing was posted'
+for teller in "$pat" "$sam" "$lee"; do
+  code=0
+  wait "$teller" || code=$?
+  test "$code" = 1
+done
+started=""
+cmp count/count.json fresh
