@@ -926,3 +926,39 @@ test "a teller carries on if their folder is moved away and back" with scenarios
     expect_output(pat, "Round 1, bundle west")
   })
 }
+
+test "open and the sheet point out a bundle that may be a copy" with scenarios {
+  with_bundles(() => {
+    for name in ["north", "south", "post"] { write_file(name, "Ann\nBo\n") }
+    for name in ["box1", "box2"] { write_file(name, "# none\n") }
+    write_file("hall", "Bo\nAnn\n")
+    write_file("late", "-\n")
+    opened = """
+      late: line 1 is invalid, as it's blank
+      south has the same text as north. Check that it isn't a copy.
+      post has the same text as north. Check that it isn't a copy.
+      Sealed 9 ballots in 7 bundles. Round 1 is open.
+
+      """
+    expect run_command("open count --cast 9 -c Ann -c Bo north south hall post late box1 box2")
+      == CommandResult { stdout: opened }
+
+    shown = """
+      Candidates: Ann, Bo
+      Ballots cast: 9
+
+        Bundle  Ballots  SHA-256
+        north         2  bed68af6e87fa98f9deccc18f4f93b881808f87b749cd12fabcb57df92d9685e
+        south         2  bed68af6e87fa98f9deccc18f4f93b881808f87b749cd12fabcb57df92d9685e
+        hall          2  41ae52458719151c7e564ff8072f42c3df9b39cc4621471542767e36f0c264ad
+        post          2  bed68af6e87fa98f9deccc18f4f93b881808f87b749cd12fabcb57df92d9685e
+        late          1  61d1954b9aba0c9aedb8d1338804e817c7262cfc36da94161dab8e3ed7a3a43a
+        box1          0  a59b054e8ef7a3a30bbc7135d8060cd4fad8572b6ef2332669f9798870f86caa
+        box2          0  a59b054e8ef7a3a30bbc7135d8060cd4fad8572b6ef2332669f9798870f86caa
+        south has the same text as north. Check that it isn't a copy.
+        post has the same text as north. Check that it isn't a copy.
+
+      """
+    expect run_command("sheet count") == CommandResult { stdout: shown }
+  })
+}
