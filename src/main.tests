@@ -962,3 +962,42 @@ test "open and the sheet point out a bundle that may be a copy" with scenarios {
     expect run_command("sheet count") == CommandResult { stdout: shown }
   })
 }
+
+// Texts that are nearly alike, each with its number of ballots. Only the first has an invalid one.
+const similar_texts: List<(Text, Size)> = [
+  ("-\n", 1),
+  ("Ann\n", 1),
+  ("Ann", 1),
+  ("ann\n", 1),
+  ("", 0),
+  ("# none\n", 0),
+]
+
+type TextIndex = Int where 0 <= it <= 5
+
+test "just the bundles that repeat an earlier one's ballots, byte for byte, are pointed out" (
+  picks: [TextIndex; 6],
+) with scenarios {
+  with_bundles(() => {
+    var files = "", cast = 0, invalid = "", warnings = List<Text>()
+    for at, pick in picks {
+      (text, ballots) = similar_texts[pick]
+      write_file("b{at}", text)
+      files.add(" b{at}")
+      cast += ballots
+      if pick == 0 { invalid.add("b{at}: line 1 is invalid, as it's blank\n") }
+      if ballots > 0 and picks[..at].find(pick) is some(first) {
+        warnings.push("b{at} has the same text as b{first}. Check that it isn't a copy.\n")
+      }
+    }
+
+    sealed = "Sealed {cast.with_noun("ballot")} in 6 bundles. Round 1 is open.\n"
+    expect run_command("open count --cast {cast} -c Ann{files}")
+      == CommandResult { stdout: invalid + warnings.join("") + sealed }
+
+    _ = tell("Pat", always_yes)
+    table_end = "{election.fingerprint(similar_texts[picks[5]].0)}\n"
+    indented = warnings.map(line => "  {line}").join("")
+    expect run_command("sheet count").stdout.contains("{table_end}{indented}\nRound 1\n")
+  })
+}
