@@ -1,9 +1,7 @@
 # Notes
 
 ## Open questions about the spec
-SPEC.md is a short brief. These are for the owner, and each says what the program does meanwhile.
-
-- **Should two bundles with the same text be refused?** They're accepted, since two small ones may well be alike. So if a copy of a bundle, or a link to it, is given in place of another of the same size, its ballots are counted twice. The only sign is a repeated SHA-256 on the sheet. `open` could warn, or refuse.
+None.
 
 ## Rules that must always hold
 1. In every round, the candidates' votes plus the exhausted and invalid ballots equal the ballots cast.

@@ -11,7 +11,9 @@ A bundle is a UTF-8 text file with a line for each ballot, best choice first. Wr
     printf 'Ann > Cy\nAnn\nAnn\nBo\nBo\nBo > Cy\nCy\n' > west
     tellers open chair --cast 13 -c Ann -c Bo -c Cy east west
 
-`--cast` comes from the meeting's register, and the bundles have to hold exactly that many ballots. Each teller then joins from their own terminal, and answers yes, no or quit to each tally:
+`--cast` comes from the meeting's register, and the bundles have to hold exactly that many ballots. If a bundle has ballots, and just the same bytes as an earlier one, `open` and the sheet warn that it may be a copy. It's still counted, since small bundles can honestly be alike. Only exact copies are noticed, so one with its lines in another order, or with an added comment, isn't.
+
+Each teller then joins from their own terminal, and answers yes, no or quit to each tally:
 
     tellers tell chair --as Pat
 
@@ -103,6 +105,7 @@ Each time a sheet is printed, its tallies are compared with a recount. It's prov
 ## What's only tested
 - Which words mean yes, no and quit, finding a candidate or a bundle by its name, and which reason is given for an invalid ballot.
 - That `open` records the size and SHA-256 of the files that it was given.
+- Which bundles are pointed out as copies.
 - The text of the prompt, `status` and the sheet, including that each lapsed claim is listed under its own round. The sheet's rounds are compared with following each paper by hand, in random elections.
 - Which fault `sheet` reports when there are several, and that it waits for nobody.
 - That what was typed before a tally appeared can't confirm it. That's tried at a real terminal.

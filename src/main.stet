@@ -13,6 +13,7 @@ import ./sheet
 import ./store { Store }
 import ./tally { Tally }
 import ./teller
+import ./wording
 
 // A tally is only posted if it's the one that its teller has just been asked about, and said yes
 // to.
@@ -112,7 +113,9 @@ fn open_count(folder: Store, files: [cli.File], options: Open) {
   }
 
   id = codec.hex(Random.bytes(16))
-  folder.create(Count.new(Election.new(options.candidates, bundles, options.cast, id)), contents)
+  poll = Election.new(options.candidates, bundles, options.cast, id)
+  folder.create(Count.new(poll), contents)
+  warnings.add(wording.copy_warnings(poll, indent: ""))
   io.write_stdout(
     "{warnings}Sealed {options.cast.with_noun("ballot")} in {bundles.size.with_noun("bundle")}. "
       + "Round 1 is open.\n"

@@ -27,6 +27,7 @@ fn heading(poll: Election) -> Text {
 
   "Candidates: {poll.candidates.join(", ")}\nBallots cast: {poll.cast.with_commas()}\n\n"
     + indented_table(rows, [:left, :right])
+    + wording.copy_warnings(poll, indent: "  ")
 }
 
 fn first_round(state: Count) -> Text {

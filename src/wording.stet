@@ -38,6 +38,21 @@ pub fn lapsed_claims(state: Count, round: Int) -> Text {
   lines
 }
 
+// A line for each bundle that has ballots, and just the same bytes as an earlier one.
+pub fn copy_warnings(poll: Election, indent: Str) -> Text {
+  var earliest = Map<Text, Size>(), lines = ""
+  for at, bundle in poll.bundles {
+    first = earliest.get_or_insert(bundle.sha256, at)
+    if first == at or bundle.ballots == 0 { continue }
+    original = poll.bundles[first].name
+    lines.add(
+      "{indent}{bundle.name} has the same text as {original}. Check that it isn't a copy.\n"
+    )
+  }
+
+  lines
+}
+
 // As in "Ann, Bo and Cy".
 pub fn name_list(poll: Election, group: [Candidate]) -> Text {
   names = group.map(candidate => poll.candidates[candidate])
