@@ -1001,3 +1001,14 @@ test "just the bundles that repeat an earlier one's ballots, byte for byte, are 
     expect run_command("sheet count").stdout.contains("{table_end}{indented}\nRound 1\n")
   })
 }
+
+test "a candidate can't be named (invalid) or (exhausted)" with scenarios {
+  with_bundles(() => {
+    write_file("east", "Ann\n")
+    (candidates, name) =
+      each(("-c Ann -c (invalid)", "(invalid)"), ("-c (Exhausted) -c Ann", "(Exhausted)"))
+    expect run_command("open count --cast 1 {candidates} east")
+      == refusal("{name} is reserved for a row of the sheet")
+    expect run_command("sheet count") == refusal("count has no count in it")
+  })
+}
