@@ -1012,3 +1012,23 @@ test "a candidate can't be named (invalid) or (exhausted)" with scenarios {
     expect run_command("sheet count") == refusal("count has no count in it")
   })
 }
+
+test "no label in a round's totals can be taken by another candidate, in any case" (
+  capitals: [Bool; 12],
+) with scenarios {
+  with_finished_count(() => {
+    (_, after) = run_command("sheet count").stdout.cut_text("Round 1\n")
+    (totals, _) = (after else "").cut_text("\n\n")
+    expect totals.lines().size >= 5
+    for row in totals.lines() {
+      var name = ""
+      for at, char in row.cut_last(' ').0.trim().char_list() {
+        name.push_char(if capitals[at % 12] { char.upper_ascii() } else { char })
+      }
+
+      shown = run_command("open other --cast 6 -c Ann -c Bo -c Cy -c {name} box/east")
+      expect shown.exit_code == 1 and shown.stderr.contains(name)
+      expect read_file("other/count.json") is none
+    }
+  })
+}
