@@ -23,7 +23,7 @@ None.
 - One unknown name, repeated name or skipped rank makes the whole ballot invalid, even if its first choice is clear.
 - Every tie for last place goes to the chair of the meeting, even at no votes or between the last two. The chair drops one of the tied candidates, and the next round is counted.
 - Anyone who may write to the count's folder may act as a teller or as the chair. Names are taken on trust.
-- Names of candidates and bundles match whatever their case. A candidate's name can't contain `>`, begin with `#` or be `-`, and no name can have control characters.
+- Names of candidates and bundles match whatever their case. A candidate's name can't contain `>`, begin with `#` or be `-`, and no name can have control characters. `open` also refuses a candidate named `(invalid)` or `(exhausted)`, though an older count that has one still works.
 - A bundle is known by its file's name, so two can't share one. A bundle may be empty.
 - `open` copies the bundles into the count's folder, and later edits to the originals change nothing. It lists each invalid ballot, and so does the teller's prompt in round 1. To correct a typing mistake, open a new count in another folder.
 - `open` refuses a folder that already has a count, or in which it would overwrite a different file: a sealed/NAME that isn't that bundle, or a claims.lock that isn't empty.

@@ -105,7 +105,7 @@ Each time a sheet is printed, its tallies are compared with a recount. It's prov
 ## What's only tested
 - Which words mean yes, no and quit, finding a candidate or a bundle by its name, and which reason is given for an invalid ballot.
 - That `open` records the size and SHA-256 of the files that it was given.
-- Which bundles are pointed out as copies.
+- Which bundles are pointed out as copies, and that `open` refuses a candidate who is named after a row of the sheet.
 - The text of the prompt, `status` and the sheet, including that each lapsed claim is listed under its own round. The sheet's rounds are compared with following each paper by hand, in random elections.
 - Which fault `sheet` reports when there are several, and that it waits for nobody.
 - That what was typed before a tally appeared can't confirm it. That's tried at a real terminal.

@@ -16,6 +16,11 @@ fn is_name(text: Str) -> Bool {
     and not text.char_list().any(char => char.is_unsafe_to_print())
 }
 
+// The labels of the two piles that are no candidate's. Only Election.new refuses them as names,
+// since a count that an earlier version opened may have such a candidate.
+pub const exhausted_label = "(exhausted)"
+pub const invalid_label = "(invalid)"
+
 pub data Bundle { name: Name, ballots: Size, sha256: Text }
 
 // `id` is drawn at random by `open`, so that two counts of the same ballots have different
@@ -34,6 +39,7 @@ pub Election is Json
 
 pub type SetupError =
   | unusable_candidate(Name)
+  | reserved_name(Name)
   | same_candidate(Name)
   | no_bundles
   | same_bundle(Name)
@@ -44,6 +50,7 @@ pub SetupError is Shown {
     match self {
       :unusable_candidate(name) =>
         "{name} can't be written on a ballot, where >, a leading # and a lone - have meanings"
+      :reserved_name(name) => "{name} is reserved for a row of the sheet"
       :same_candidate(name) => "two candidates are named {name}"
       :no_bundles => "there are no bundles"
       :same_bundle(name) => "two bundles are named {name}"
@@ -76,6 +83,10 @@ pub fn Election.new(
     fail SetupError.unusable_candidate(name)
   }
 
+  if candidates.first_where(name => is_reserved(name)) is some(name) {
+    fail SetupError.reserved_name(name)
+  }
+
   if first_repeat(candidates) is some(name) { fail SetupError.same_candidate(name) }
   if bundles.is_empty() { fail SetupError.no_bundles }
   if first_repeat(bundles.map(bundle => bundle.name)) is some(name) {
@@ -85,6 +96,10 @@ pub fn Election.new(
   found = bundles.sum(bundle => bundle.ballots)
   if found != cast { fail SetupError.miscounted(found, cast) }
   Election { candidates, bundles, cast, id }
+}
+
+fn is_reserved(name: Str) -> Bool {
+  is_same_name(name, exhausted_label) or is_same_name(name, invalid_label)
 }
 
 spec fn are_different(names: [Name]) -> Bool {

@@ -1032,3 +1032,18 @@ test "no label in a round's totals can be taken by another candidate, in any cas
     }
   })
 }
+
+test "a count that an earlier version opened with a reserved name can be finished" with scenarios {
+  with_bundles(() => {
+    ballots = "(invalid)\n(Invalid)\nAnn\n-\n"
+    saved = `{"election":{"candidates":["Ann","(invalid)"],"bundles":[{"name":"all","ballots":4,`
+      + `"sha256":"HASH"}],"cast":4},"rounds":[],"dropped":[],"slots":["waiting"],`
+      + `"tickets_issued":0,"lapsed":[]}`
+    write_file("count/count.json", saved.replace("HASH", election.fingerprint(ballots)))
+    write_file("count/claims.lock", "")
+    write_file("count/sealed/all", ballots)
+    expect tell("Pat", "y").exit_code == 0
+    expect run_command("sheet count").stdout
+      .ends_with("(invalid) is elected, with 2 of the 3 votes in play.\n")
+  })
+}

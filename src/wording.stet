@@ -15,8 +15,8 @@ pub fn piles(poll: Election, tally: Tally, dropped: [Candidate]) -> List<(Text, 
     if not dropped.has(candidate) { labeled.push((name, tally.votes[candidate])) }
   }
 
-  labeled.push(("(exhausted)", tally.exhausted))
-  labeled.push(("(invalid)", tally.invalid))
+  labeled.push((election.exhausted_label, tally.exhausted))
+  labeled.push((election.invalid_label, tally.invalid))
   labeled
 }
 
