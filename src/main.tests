@@ -554,10 +554,11 @@ test "each lapsed claim is listed under its own round, to the end of the count" 
 
 // Opens a count in which Ann ties with Bo and then Cy goes out, and takes Pat to the prompt for
 // Cy's ballots. They go to Ann if the chair has kept her, and otherwise to Di.
-fn reach_last_round(tie_loser: Str) -> HostProcess {
+fn reach_last_round(tie_loser: Str, has_id: Bool) -> HostProcess {
   write_file("east", "Cy > Ann > Di\n".repeat(3))
   write_file("west", "Ann > Bo\nBo > Ann\nDi\nDi\n".repeat(2))
   expect run_command("open count --cast 11 -c Ann -c Bo -c Cy -c Di east west").exit_code == 0
+  if not has_id { forge(`,"id":` + json.encode(saved_count().election.id), "") }
   pat = start_teller("Pat")
   pat.type_text("y\n".repeat(4))
   wait(1s)
@@ -568,9 +569,10 @@ fn reach_last_round(tie_loser: Str) -> HostProcess {
 
 test "a tally isn't posted to a recount of the same election with another ruling" with scenarios {
   with_bundles(() => {
-    stale = reach_last_round("Ann")
+    has_id = each(true, false)  // An earlier version gave a count none.
+    stale = reach_last_round("Ann", has_id)
     remove_file("count/count.json")
-    current = reach_last_round("Bo")
+    current = reach_last_round("Bo", has_id)
     stale.type_text("y\n")
     expect stale.wait_for_exit(1s) == 1 and stale.stderr().contains("a different count")
     current.type_text("y\ny\n")
@@ -819,14 +821,8 @@ fn open_successor(kind: Successor) {
 test "a teller whose count has gone stops, whether waiting or at a prompt, and changes nothing"
     with scenarios {
   with_count(() => {
-    pat = teller_at("Pat", 1, "east")
     answer = each("y\n", "n\n", "q\n", "")
-    if answer.is_empty() {
-      _ = teller_at("Sam", 1, "west")
-      pat.type_text("y\n")
-      expect_output(pat, "Waiting")
-    }
-
+    pat = if answer.is_empty() { waiting_teller() } else { teller_at("Pat", 1, "east") }
     pat.signal(:stop)
     remove_count(each(Removal.all))
     successor = each(Successor.all)
