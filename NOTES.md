@@ -1,7 +1,7 @@
 # Notes
 
 ## Open questions about the spec
-None.
+- **Should the candidates, the list of bundles and the chair's rulings be sealed too?** The recount takes them from count.json. Someone who strikes out a candidate or a bundle there, and puts in the tallies that follow, changes the result without touching a sealed file. Meanwhile only an earlier sheet shows that, as README.md says.
 
 ## Rules that must always hold
 1. In every round, the candidates' votes plus the exhausted and invalid ballots equal the ballots cast.

@@ -59,7 +59,7 @@ The 2 in that mode gives new files the folder's group, and not your own. Later c
 ## What a sheet vouches for
 Before it prints anything, `sheet` checks each sealed bundle, and recounts it for every round that's over. It refuses if a bundle is missing, unreadable or altered, or hasn't its recorded number of ballots, or if a saved tally differs from the recount. So observers have to be able to read the ballots in sealed/, which name no voter. `sheet` writes nothing and waits for nobody. The other commands don't recount, so the winner that `status` or `tell` names comes from count.json alone.
 
-A forger who rewrites the bundles too is only caught by an earlier sheet's SHA-256s. So print a sheet as the count opens, and keep it. Every later one has to begin with just the same candidates, ballots cast and table of bundles, which also shows up a candidate or a bundle that has been taken out.
+A forger who rewrites the bundles too is only caught by an earlier sheet's SHA-256s. The recount also takes count.json's word for the candidates, the list of bundles, the chair's rulings and the tellers' names. A forger who changes those, and puts in the tallies that follow, is likewise only caught by an earlier sheet. So print one as the count opens and after each ruling, and keep them. Every later sheet has to begin with just the same text.
 
 ## How the processes cooperate
 The whole state is in count.json, which is changed under a lock on the folder, and replaced by a synced rename. A claim is a numbered ticket there. Its teller also locks that byte of claims.lock, which the kernel releases however the process ends, so no claim depends on a timeout. Tellers who are waiting sleep on inotify.
