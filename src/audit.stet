@@ -1,4 +1,5 @@
 // Checks a saved count against its sealed bundles, so that observers needn't trust count.json.
+import io
 import ./count { Count }
 import ./election
 import ./papers
@@ -16,7 +17,11 @@ pub fn check(folder: Store, state: Count) {
       every done in 0..at { is_borne_out(state, done) }
     }
 
-    found = papers.read(folder.read_bundle(bundle), poll.candidates)
+    text = folder.read_bundle(bundle) catch io.Error { reason: :invalid, .. } {
+      fail Problem { message: "no sealed bundle can be named {bundle.name}" }
+    }
+
+    found = papers.read(text, poll.candidates)
     if found.ballots.size != bundle.ballots {
       fail Problem {
         message: "the sealed bundle {bundle.name} has {found.ballots.size.with_noun("ballot")}, "

@@ -718,6 +718,14 @@ test "there's no sheet if a bundle hasn't its recorded number of ballots" with s
   })
 }
 
+test "the sheet names a bundle whose forged name can't be a file's" with scenarios {
+  with_finished_count(() => {
+    name = each("..", "../claims.lock")
+    forge("west", name)
+    expect run_command("sheet count") == refusal("no sealed bundle can be named {name}")
+  })
+}
+
 test "a missing bundle is reported before an earlier bundle's false tally" with scenarios {
   with_finished_count(() => {
     forge(`"Ann","Bo"`, `"Bo","Ann"`)
