@@ -1,7 +1,7 @@
 # Notes
 
 ## Open questions about the spec
-- **Should the candidates, the list of bundles and the chair's rulings be sealed too?** The recount takes them from count.json. Someone who strikes out a candidate or a bundle there, and puts in the tallies that follow, changes the result without touching a sealed file. Meanwhile only an earlier sheet shows that, as README.md says.
+None.
 
 ## Rules that must always hold
 1. In every round, the candidates' votes plus the exhausted and invalid ballots equal the ballots cast.
@@ -11,12 +11,15 @@
 5. Only a weakest candidate is dropped, and only the chair of the meeting chooses between tied ones.
 6. A tally is posted only after its teller has confirmed it.
 7. A teller who leaves or crashes loses nothing that was posted, and doesn't hold up the others.
-8. A tally that's counted is that of its own sealed bundle, for the candidates standing in that round.
-9. The count never goes on once it's decided.
+8. A tally that's counted is that of its own sealed bundle, by the readings in force, for the candidates standing in that round.
+9. The count never goes on once it's decided, unless a ruling puts a ballot in another pile in a finished round.
 10. Each ballot line is one ballot, with its choices in the order written.
 11. Every claim that ends without a result is recorded, and the record is kept.
-12. Every tally on a printed sheet is what that bundle's sealed ballots give, for those standing in that round.
+12. Every tally on a printed sheet is what that bundle's sealed ballots give, by the readings in force when that round ended, for those standing in it.
 13. A teller only ever changes the count that they joined.
+14. My ballot counts as it was sealed, unless a ruling on the sheet says otherwise.
+15. No round ends while a challenge is open, and nothing set aside is ever counted.
+16. Each sheet begins with the whole of every earlier one.
 
 ## Other rules
 - The count ends as soon as one candidate has more than half of the votes still in play, which leaves out exhausted and invalid ballots. If no ballot is valid, nobody is elected.
@@ -25,19 +28,27 @@
 - Anyone who may write to the count's folder may act as a teller or as the chair. Names are taken on trust.
 - Names of candidates and bundles match whatever their case. A candidate's name can't contain `>`, begin with `#` or be `-`, and no name can have control characters. `open` also refuses a candidate named `(invalid)` or `(exhausted)`, though an older count that has one still works.
 - A bundle is known by its file's name, so two can't share one. A bundle may be empty.
-- `open` copies the bundles into the count's folder, and later edits to the originals change nothing. It lists each invalid ballot, and so does the teller's prompt in round 1. To correct a typing mistake, open a new count in another folder.
+- `open` copies the bundles into the count's folder, and later edits to the originals change nothing. It lists each invalid ballot, and so does the teller's prompt in round 1.
 - `open` refuses a folder that already has a count, or in which it would overwrite a different file: a sealed/NAME that isn't that bundle, or a claims.lock that isn't empty.
 - Each `open` makes a different count, even from the same input. A teller whose count has been replaced or removed exits with 1, and says which: at once if they were waiting, or else when they answer, whatever the answer is.
 - A copy of a count's folder is the same count. So are two counts of the same input that were both opened before counts had ids. Stop the tellers before you put one in the other's place.
-- A version from before ids can't read a count that has one.
+- An earlier version can't read a count once this one has saved it.
 - count.json and claims.lock can't be symbolic links, and `open` follows none inside the folder. The folder itself may be one.
 - If a sealed copy has been altered, a teller who claims it stops with an error, and is recorded as having left. Each teller who is free then does the same, so the count stands still until the copy is restored.
-- `sheet` reports the first bundle that isn't as it was sealed. If they all are, it reports the earliest round with a false tally, and the first such bundle in it. It doesn't check the tallies of the open round, which it doesn't show.
+- `sheet` reports the first bundle that isn't as it was sealed. If they all are, it reports the first round on the sheet with a false tally, even one that was set aside, and the first such bundle in it. It doesn't check the tallies of the open round, which it doesn't show.
 - One candidate is eliminated each round, even if several have no votes.
-- A teller who answers no isn't offered that bundle again in that round, unless they leave and rejoin. Another teller's yes is enough to post it.
-- The sheet lists each claim that was disputed, left or reassigned, once its round is over, and `status` lists those of the open round.
+- A teller who answers no isn't offered that bundle again in that round, unless they leave and rejoin, or the chair then rules on any ballot. Another teller's yes is enough to post it, unless one of its ballots is challenged.
+- A no doesn't keep a teller from a bundle if, since that tally was shown, the bundle has had a challenge or a ruling, or the count has gone back.
+- The sheet lists each claim that was disputed, left, reassigned or set aside, once its round is over or abandoned, and `status` lists those of the open round.
 - The end of a teller's input counts as quit. If it comes during a wait, as a Ctrl-D may, they leave at the next tally.
 - At a terminal, answers that were typed before a tally appeared are thrown away, even half-typed ones. Those from a pipe or a file are kept.
-- A teller with nothing to claim waits, even through a tie, and exits when the count is over. Ctrl-C is safe at any time.
-- A process that's suspended, as by Ctrl-Z, in the few milliseconds when it has the folder locked holds up every command but `sheet`, until it's resumed or killed.
+- A teller with nothing to claim waits, even through a tie, and exits when the count is over, even if a challenge is open. Ctrl-C is safe at any time.
+- A process that's suspended, as by Ctrl-Z, in the few milliseconds when it has the folder locked holds up every command but `sheet`, until it's resumed or killed. `challenge` and `rule` keep it locked while they read their bundle.
 - A reassigned bundle goes to whichever teller is free first. That may be the same one, under a new claim.
+- The candidates, the list of bundles and the chair's rulings aren't sealed. An earlier sheet is their check.
+- A ballot is quoted by its latest ruled reading, or else by its sealed line, which is trimmed and then has each control character, line separator or direction mark turned into a space.
+- `challenge` and `rule` check the bundle's name, its sealed copy, the line and then the ranking or the challenge, and report the first that's wrong. A LINE of 0 or less "isn't a ballot". A RANKING that's empty, a comment or several lines "isn't a ballot line".
+- A ballot has one open challenge at most, and can be challenged again after a ruling. `--stands` needs an open challenge, and keeps the ballot's latest reading.
+- Every challenge or ruling sets aside its bundle's claim or posted tally in the open round, even if it changes no reading. Going back does so for every bundle, in the order that they were sealed.
+- A late yes to a claim that was set aside is told so, however far the count has got since.
+- While a challenge is open, `decide` says so before it looks at the name or for a tie.
