@@ -1,20 +1,25 @@
 // Checks a saved count against its sealed bundles, so that observers needn't trust count.json.
 import io
 import ./count { Count }
-import ./election
+import ./election { Election }
+import ./history { Event }
 import ./papers
 import ./problem { Problem }
 import ./store { Store }
 import ./tally { Ballot, Tally }
 
+// `event` is the round's position in the count's history, and `round` is its number.
+data FalseTally { event: Size, round: Int, bundle: Size }
+
 // Fails for the first bundle that isn't as it was sealed, or else for the earliest false tally. It
 // takes no lock, and only has one bundle in memory at a time.
 pub fn check(folder: Store, state: Count) {
   poll = state.election
-  var false_tallies = List<(Size, Size)>()
+  events = history.of(state)
+  var false_tallies = List<FalseTally>()
   for at, bundle in poll.bundles {
     invariant if false_tallies.is_empty() {
-      every done in 0..at { is_borne_out(state, done) }
+      every done in 0..at { is_borne_out(poll, events, done) }
     }
 
     text = folder.read_bundle(bundle) catch io.Error { reason: :invalid, .. } {
@@ -29,46 +34,51 @@ pub fn check(folder: Store, state: Count) {
       }
     }
 
-    if first_false_round(state, at, found.ballots) is some(round) {
-      false_tallies.push((round, at))
+    if first_false_tally(poll, events, at, found.ballots) is some(wrong) {
+      false_tallies.push(wrong)
     }
   }
 
-  (round, at) = false_tallies.min() else return
-  fail Problem {
-    message: "round {round + 1}'s tally of {poll.bundles[at].name} doesn't match its sealed ballots",
-  }
+  first = false_tallies.min_by(wrong => wrong.event) else return
+  name = poll.bundles[first.bundle].name
+  fail Problem { message: "round {first.round}'s tally of {name} doesn't match its sealed ballots" }
 }
 
-// Returns a position in `state.rounds`.
-fn first_false_round(state: Count, bundle: Size, ballots: [Ballot]) -> Size? {
-  require bundle < state.election.bundles.size
-  claim every at in 0..(result else state.rounds.size) { is_true(state, at, bundle, ballots) }
+fn first_false_tally(
+  poll: Election,
+  events: [Event],
+  bundle: Size,
+  ballots: [Ballot],
+) -> FalseTally? {
+  claim every at in 0..(result?.event else events.size) { is_true(events[at], bundle, ballots) }
 
   // A true tally is never called false.
-  claim if result is some(at) { not is_true(state, at, bundle, ballots) }
+  claim if result is some(wrong) { not is_true(events[wrong.event], bundle, ballots) }
 
-  for at, round in state.rounds {
-    recount = Tally.of(ballots, state.election.candidates.size, state.dropped[..at])
-    if round.postings[bundle].tally != recount { return at }
+  for at, event in events {
+    :round_ended(past) = event else continue
+    recount = Tally.of(ballots, poll.candidates.size, past.dropped)
+    if past.round.postings[bundle].tally != recount {
+      return FalseTally { event: at, round: past.number(), bundle }
+    }
   }
 
   none
 }
 
 // Whether a bundle's saved tally is what these ballots give, for those standing in that round.
-spec fn is_true(state: Count, round: Int, bundle: Int, ballots: [Ballot]) -> Bool {
-  state.rounds[round].postings[bundle].tally.is_of(ballots, state.dropped[..round])
+spec fn is_true(event: Event, bundle: Int, ballots: [Ballot]) -> Bool {
+  :round_ended(past) = event else return true
+  past.round.postings[bundle].tally.is_of(ballots, past.dropped)
 }
 
 // Whether a text with this bundle's SHA-256 has been read, and has its number of ballots and its
 // tally in every round that's over.
-pub spec fn is_borne_out(state: Count, bundle: Int) -> Bool {
-  poll = state.election
+pub spec fn is_borne_out(poll: Election, events: [Event], bundle: Int) -> Bool {
   any papers.read(text, candidates) returned found {
     election.fingerprint(text) == poll.bundles[bundle].sha256
       and candidates == poll.candidates
       and found.ballots.size == poll.bundles[bundle].ballots
-      and every round in 0..state.rounds.size { is_true(state, round, bundle, found.ballots) }
+      and every event in events { is_true(event, bundle, found.ballots) }
   }
 }

@@ -6,6 +6,7 @@ import system
 import ./audit
 import ./count { Count }
 import ./election { Bundle, Election, Name, SetupError }
+import ./history
 import ./oversight
 import ./papers
 import ./problem { Problem }
@@ -36,7 +37,9 @@ claim before Count.post(state, ticket, counted) {
 // Every tally on a sheet is what its bundle's sealed ballots give, for those standing in that
 // round.
 claim before sheet.write(state) {
-  every bundle in 0..state.election.bundles.size { audit.is_borne_out(state, bundle) }
+  every bundle in 0..state.election.bundles.size {
+    audit.is_borne_out(state.election, history.of(state), bundle)
+  }
 }
 
 // Only the chair's command settles a tie.

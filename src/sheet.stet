@@ -2,6 +2,7 @@
 // only ever added to.
 import ./count { Count }
 import ./election { Election }
+import ./history { PastRound }
 import ./reconcile { Round, transfers }
 import ./tally { Tally }
 import ./verdict { Verdict }
@@ -9,14 +10,28 @@ import ./wording { indented_table }
 
 pub fn write(state: Count) -> Text {
   var text = heading(state.election)
-  for at, round in state.rounds {
-    text.add(if at == 0 { first_round(state) } else { later_round(state, at) })
-    text.add(wording.lapsed_claims(state, at + 1))
-    text.add(reconciliation(state.election, round))
-    text.add(conclusion(state, at))
+  for event in history.of(state) {
+    text.add(match event {
+      :round_ended(past) => round_report(state, past)
+      :tie_broken(loser) =>
+        "  By the chair's ruling, {state.election.candidates[loser]} is eliminated.\n"
+    })
   }
 
   text
+}
+
+fn round_report(state: Count, past: PastRound) -> Text {
+  poll = state.election
+  tables = match past.previous {
+    none => first_round(poll, past.round)
+    some(previous) => later_round(poll, previous, past)
+  }
+
+  tables
+    + wording.lapsed_claims(state, past.number())
+    + reconciliation(poll, past.round)
+    + conclusion(poll, past)
 }
 
 fn heading(poll: Election) -> Text {
@@ -30,9 +45,7 @@ fn heading(poll: Election) -> Text {
     + wording.copy_warnings(poll, indent: "  ")
 }
 
-fn first_round(state: Count) -> Text {
-  poll = state.election
-  round = state.rounds[0]
+fn first_round(poll: Election, round: Round) -> Text {
   var bundles: List<List<Text>> = [["Bundle", "Teller", "First choices"]]
   for at, posting in round.postings {
     bundles.push([poll.bundles[at].name, posting.teller, nonempty_piles(poll, posting.tally)])
@@ -41,16 +54,14 @@ fn first_round(state: Count) -> Text {
   "\nRound 1\n{wording.tally_table(poll, round.totals, [])}\n{indented_table(bundles, [])}\n"
 }
 
-// `at` is the round's position in `state.rounds`.
-fn later_round(state: Count, at: Size) -> Text {
-  poll = state.election
-  previous = state.rounds[at - 1]
-  round = state.rounds[at]
-  loser = state.dropped[at - 1]
+fn later_round(poll: Election, previous: Round, past: PastRound) -> Text {
+  round = past.round
+  already_out = past.dropped[..past.dropped.size - 1]
+  loser = past.dropped[already_out.size]
 
   var totals: List<List<Text>> = [["", "Before", "Transfer", "After"]]
-  after = wording.piles(poll, round.totals, state.dropped[..at - 1])
-  for row, (label, had) in wording.piles(poll, previous.totals, state.dropped[..at - 1]) {
+  after = wording.piles(poll, round.totals, already_out)
+  for row, (label, had) in wording.piles(poll, previous.totals, already_out) {
     has = after[row].1
     totals.push([label, had.with_commas(), signed(has - had), has.with_commas()])
   }
@@ -62,7 +73,7 @@ fn later_round(state: Count, at: Size) -> Text {
     bundles.push([poll.bundles[bundle].name, posting.teller, nonempty_piles(poll, moved)])
   }
 
-  "\nRound {at + 1}\n{indented_table(totals, [:left, :right, :right, :right])}\n"
+  "\nRound {past.number()}\n{indented_table(totals, [:left, :right, :right, :right])}\n"
     + "{indented_table(bundles, [])}\n"
 }
 
@@ -84,18 +95,14 @@ fn reconciliation(poll: Election, round: Round) -> Text {
     + "= {poll.cast.with_commas()} cast.\n"
 }
 
-fn conclusion(state: Count, at: Size) -> Text {
-  names = state.election.candidates
-  votes = state.rounds[at].totals.votes
-  match Verdict.of(votes, state.dropped[..at]) {
+fn conclusion(poll: Election, past: PastRound) -> Text {
+  names = poll.candidates
+  votes = past.round.totals.votes
+  match Verdict.of(votes, past.dropped) {
     :elected(winner) => "  {names[winner]} is elected, with {votes[winner].with_commas()} of the "
       + "{votes.sum().with_noun("vote")} in play.\n"
     :weakest(loser) => "  {names[loser]} has the fewest votes, and is eliminated.\n"
-    :tied(group) => {
-      tie = "  {wording.tie(state.election, group)}\n"
-      loser = state.dropped.get(at) else return tie
-      "{tie}  By the chair's ruling, {names[loser]} is eliminated.\n"
-    }
+    :tied(group) => "  {wording.tie(poll, group)}\n"
     :no_votes => "  {wording.no_votes}\n"
   }
 }
