@@ -2,6 +2,7 @@
 // be proved.
 import json { Json }
 import ./election { Election, Name }
+import ./minutes { Act, Minute, Place, Quotation, Stage, is_open }
 import ./reconcile { Posting, Round, covers, covers_all, only_moves_from, transfers }
 import ./tally { Ballot, Candidate, Tally }
 import ./verdict { Verdict, ends_count, has_majority, is_last, stops_count }
@@ -17,7 +18,11 @@ pub table Lapse | description: Str {
   left          | "left without posting"
   disputed      | "did not confirm the tally"
   reassigned    | "had the claim reassigned"
+  set_aside     | "had the tally set aside"
 }
+
+// A posting doesn't keep its ticket's number, so one that's set aside is recorded with this.
+const unnumbered = 0
 
 pub data LapsedClaim { ticket: Ticket, reason: Lapse }
 
@@ -30,6 +35,7 @@ pub type Count {
   pub readonly slots: List<Slot>,
   pub readonly tickets_issued: Size,
   pub readonly lapsed: List<LapsedClaim>,
+  pub readonly minutes: List<Minute> = [],
 }
   // In every round, the votes plus the exhausted and invalid ballots equal the ballots cast.
   claim every round in @rounds {
@@ -92,6 +98,13 @@ pub type Count {
   claim any slot in @slots { slot is not :posted(_) }
   claim @rounds.size == @dropped.size or every slot in @slots { slot is :waiting }
 
+  // Nobody has a challenged bundle, and no tally of it is in.
+  // allow(slow-guard): each minute is a command that someone typed, so they're few.
+  claim every at, minute in @minutes {
+    minute.place.bundle < @slots.size
+      and (@slots[minute.place.bundle] is :waiting or not is_open(@minutes, at))
+  }
+
   // The past doesn't change, and a ticket that has been used or lost never becomes good again.
   claim every method { @continues(old self) }
 
@@ -103,6 +116,7 @@ pub Count is Json { is_saved = true }
 pub table Refusal | message: Str {
   earlier_round   | "the claim is from an earlier round"
   reassigned      | "the claim has been reassigned"
+  set_aside       | "the tally has been set aside"
   does_not_add_up | "the tally doesn't agree with the bundle's size or its last tally"
 }
 
@@ -153,6 +167,36 @@ pub fn Count.is_over(self) -> Bool { @verdict() is some(:elected(_) | :no_votes)
 // The number of the open round, or of the one that would be opened next.
 pub fn Count.round_number(self) -> Int { @rounds.size + 1 }
 
+pub fn Count.open_challenges(self) -> List<Minute> { minutes.open_challenges(@minutes) }
+
+pub fn Count.has_open_challenge(self) -> Bool {
+  claim result == any at in 0..@minutes.size { is_open(@minutes, at) }
+
+  not @open_challenges().is_empty()
+}
+
+// Whether any of a bundle's ballots has an open challenge.
+pub fn Count.awaits_chair(self, bundle: Size) -> Bool {
+  claim result
+    == any at, minute in @minutes { minute.place.bundle == bundle and is_open(@minutes, at) }
+
+  not minutes.open_challenges(@minutes, bundle).is_empty()
+}
+
+pub fn Count.is_challenged(self, place: Place) -> Bool {
+  claim result == any at, minute in @minutes { minute.place == place and is_open(@minutes, at) }
+
+  @open_challenges().any(minute => minute.place == place)
+}
+
+pub fn Count.minutes_on(self, bundle: Size) -> List<Minute> {
+  @minutes.filter(minute => minute.place.bundle == bundle)
+}
+
+pub fn Count.rulings_made(self) -> Size {
+  @minutes.count(minute => minute.act is not :challenged(_))
+}
+
 pub fn Count.holds(self, ticket: Ticket) -> Bool {
   claim result == @is_current(ticket)
 
@@ -175,6 +219,7 @@ pub spec fn Count.continues(self, was: Count) -> Bool {
     and was.rounds.is_prefix_of(@rounds)
     and was.dropped.is_prefix_of(@dropped)
     and was.lapsed.is_prefix_of(@lapsed)
+    and was.minutes.is_prefix_of(@minutes)
     and (every ticket: Ticket {
       if was.is_spent(ticket) { @is_spent(ticket) }
     })
@@ -200,10 +245,13 @@ spec fn Count.posting_for(self, at: Int, bundle: Int) -> Posting? {
   if @slots.get(bundle) is some(:posted(posting)) { posting } else { none }
 }
 
-// Returns none unless the bundle is waiting to be counted.
+// Returns none unless the bundle is waiting to be counted, and has no open challenge.
 pub fn Count.claim_bundle(edit self, bundle: Size, teller: Name) -> Ticket? {
   require bundle < @slots.size
-  claim (result is not none) == old (@rounds.size == @dropped.size and @slots[bundle] is :waiting)
+  claim (result is not none)
+    == old (@rounds.size == @dropped.size
+      and @slots[bundle] is :waiting
+      and not @awaits_chair(bundle))
   claim @rounds == old @rounds and @dropped == old @dropped and @lapsed == old @lapsed
   claim match result {
     some(ticket) => ticket.teller == teller
@@ -212,7 +260,10 @@ pub fn Count.claim_bundle(edit self, bundle: Size, teller: Name) -> Ticket? {
     none => self == old self
   }
 
-  if not @has_open_round() or @slots[bundle] is not :waiting { return none }
+  if not @has_open_round() or @slots[bundle] is not :waiting or @awaits_chair(bundle) {
+    return none
+  }
+
   ticket = Ticket { number: @tickets_issued + 1, teller, round: @round_number(), bundle }
   @tickets_issued = ticket.number
   @slots[bundle] = :claimed(ticket)
@@ -275,6 +326,7 @@ pub fn Count.post(edit self, ticket: Ticket, tally: Tally) {
     }
   }
 
+  if @lapsed.has(LapsedClaim { ticket, reason: :set_aside }) { fail Refusal.set_aside }
   if ticket.round < @round_number() { fail Refusal.earlier_round }
   if not @holds(ticket) { fail Refusal.reassigned }
   if not @adds_up(ticket.bundle, tally) { fail Refusal.does_not_add_up }
@@ -289,16 +341,63 @@ pub fn Count.post(edit self, ticket: Ticket, tally: Tally) {
 }
 
 // Carries out the chair's ruling on a tie, and opens the next round. Returns false unless the
-// candidate is one of those tied.
+// candidate is one of those tied, and no challenge is open.
 pub fn Count.break_tie(edit self, loser: Candidate) -> Bool {
-  claim result == old (@verdict() is some(:tied(group)) and group.has(loser))
+  claim result
+    == old (@verdict() is some(:tied(group)) and group.has(loser) and not @has_open_challenge())
   claim @rounds == old @rounds and @slots == old @slots and @lapsed == old @lapsed
   claim if result { @dropped == old @dropped + [loser] } else { self == old self }
 
   some(:tied(tied)) = @verdict() else return false
-  if not tied.has(loser) { return false }
+  if not tied.has(loser) or @has_open_challenge() { return false }
   @dropped.push(loser)
   true
+}
+
+// Keeps a ballot's bundle from being counted until the chair rules. Returns false if the ballot is
+// already challenged.
+pub fn Count.challenge(edit self, place: Place, quoted: Quotation, by: Name) -> Bool {
+  require place.bundle < @slots.size
+
+  if @is_challenged(place) { return false }
+  @take_minute(place, quoted, :challenged(by))
+  true
+}
+
+// Closes a challenge, and leaves the ballot as it reads. Returns false unless it's challenged.
+pub fn Count.let_stand(edit self, place: Place, quoted: Quotation) -> Bool {
+  require place.bundle < @slots.size
+
+  if not @is_challenged(place) { return false }
+  @take_minute(place, quoted, :stands)
+  true
+}
+
+fn Count.take_minute(edit self, place: Place, quoted: Quotation, act: Act) {
+  require place.bundle < @slots.size
+
+  @set_aside(place.bundle)
+  stage = Stage { rounds: @rounds.size, dropped: @dropped.size }
+  @minutes.push(Minute { place, quoted, act, stage })
+}
+
+// Voids a bundle's claim or posted tally in the open round, if it has one.
+fn Count.set_aside(edit self, bundle: Size) {
+  require bundle < @slots.size
+
+  ticket = match @slots[bundle] {
+    :waiting => return
+    :claimed(held) => held
+    :posted(posting) => Ticket {
+      number: unnumbered,
+      teller: posting.teller,
+      round: @round_number(),
+      bundle,
+    }
+  }
+
+  @lapsed.push(LapsedClaim { ticket, reason: :set_aside })
+  @slots[bundle] = :waiting
 }
 
 // Whether a bundle could have this tally in the open round.

@@ -11,9 +11,11 @@ import ./tally { Candidate }
 pub type Name = Text where is_name(it), "must be printable, and can't begin or end with a space"
 
 fn is_name(text: Str) -> Bool {
-  not text.is_empty()
-    and unicode.trim(text) == text
-    and not text.char_list().any(char => char.is_unsafe_to_print())
+  not text.is_empty() and unicode.trim(text) == text and is_printable(text)
+}
+
+pub fn is_printable(text: Str) -> Bool {
+  not text.char_list().any(char => char.is_unsafe_to_print())
 }
 
 // The labels of the two piles that are no candidate's. Only Election.new refuses them as names,

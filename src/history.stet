@@ -1,5 +1,6 @@
 // What has happened in a count, in order. The sheet shows it, and the audit recounts it.
 import ./count { Count }
+import ./minutes { Minute, Stage }
 import ./reconcile { Round }
 import ./tally { Candidate }
 import ./verdict { Verdict }
@@ -9,18 +10,30 @@ pub data PastRound { round: Round, previous: Round?, dropped: List<Candidate> }
 
 pub fn PastRound.number(self) -> Int { @dropped.size + 1 }
 
-pub type Event = round_ended(PastRound) | tie_broken(Candidate)
+pub type Event = round_ended(PastRound) | tie_broken(Candidate) | minuted(Minute)
+
+// An event, and how far the count had got just after it.
+data Dated { stage: Stage, event: Event }
 
 pub fn of(state: Count) -> List<Event> {
-  var events = List<Event>()
+  var all = List<Dated>()
   for at, round in state.rounds {
     dropped = state.dropped[..at]
-    events.push(:round_ended(PastRound { round, previous: state.rounds.get(at - 1), dropped }))
-    if state.dropped.get(at) is some(loser)
-        and Verdict.of(round.totals.votes, dropped) is :tied(_) {
-      events.push(:tie_broken(loser))
+    stage = Stage { rounds: at + 1, dropped: at }
+    past = PastRound { round, previous: state.rounds.get(at - 1), dropped }
+    all.push(Dated { stage, event: :round_ended(past) })
+
+    loser = state.dropped.get(at) else continue
+    if Verdict.of(round.totals.votes, dropped) is :tied(_) {
+      all.push(Dated { stage: Stage { ..stage, dropped: at + 1 }, event: :tie_broken(loser) })
     }
   }
 
-  events
+  // The sort is stable, so minutes keep their order, and follow whatever began their stage.
+  for minute in state.minutes {
+    all.push(Dated { stage: minute.stage, event: :minuted(minute) })
+  }
+
+  all.sort_by(dated => dated.stage)
+  all.map(dated => dated.event)
 }

@@ -69,11 +69,13 @@ claim never uses files except [
 // Counts ranked ballots in rounds, with any number of tellers sharing one folder.
 type Command =
   | open(folder: cli.File, bundles: Files, Open)  // start a count, and seal its bundles
-  | tell(folder: cli.File, Tell)                  // join a count as a teller
-  | status(folder: cli.File)                      // show who has each bundle
-  | reassign(folder: cli.File, bundle: Text)      // take a bundle back from its teller
-  | decide(folder: cli.File, Decide)              // give the chair's ruling on a tie
-  | sheet(folder: cli.File)                       // print the observers' sheet
+  | tell(folder: cli.File, Tell)  // join a count as a teller
+  | status(folder: cli.File)  // show who has each bundle
+  | reassign(folder: cli.File, bundle: Text)  // take a bundle back from its teller
+  | decide(folder: cli.File, Decide)  // give the chair's ruling on a tie
+  | challenge(folder: cli.File, bundle: Text, line: Int, Tell)  // refer a ballot to the chair
+  | rule(folder: cli.File, bundle: Text, line: Int, Rule)  // rule on a ballot, as the chair
+  | sheet(folder: cli.File)  // print the observers' sheet
 
 data Open {
   candidates: Names,  // once for each candidate
@@ -88,6 +90,10 @@ data Decide {
   loser: Text,  // the tied candidate who is eliminated
 }
 
+data Rule {
+  stands: Bool,  // close its challenge, and leave it as it reads
+} where stands, "give --stands"
+
 type Files = List<cli.File> where it.size > 0
 type Names = List<Name> where it.size > 0, "is needed"
 
@@ -95,6 +101,7 @@ Command is cli.Cli
 Open is cli.Cli { candidates as "-c --candidate NAME", cast as "--cast N" }
 Tell is cli.Cli { name as "--as NAME" }
 Decide is cli.Cli { loser as "--drop NAME" }
+Rule is cli.Cli
 
 fn open_count(folder: Store, files: [cli.File], options: Open) {
   // Each count gets its own id, whatever its input.
@@ -144,6 +151,10 @@ fn run(command: Command) {
       io.write_stdout(oversight.reassign(Store.new(folder.path()), bundle))
     :decide(folder, ruling) =>
       io.write_stdout(oversight.decide(Store.new(folder.path()), ruling.loser))
+    :challenge(folder, bundle, line, options) =>
+      io.write_stdout(oversight.challenge(Store.new(folder.path()), bundle, line, options.name))
+    :rule(folder, bundle, line, _) =>
+      io.write_stdout(oversight.let_stand(Store.new(folder.path()), bundle, line))
     :sheet(folder) => print_sheet(Store.new(folder.path()))
   }
 }

@@ -1,5 +1,8 @@
 // The commands of whoever runs the meeting. Each returns the text to print.
 import ./count { Count }
+import ./election { Election, Name }
+import ./minutes { Place, Quotation }
+import ./papers
 import ./problem { Problem }
 import ./store { Store }
 import ./wording
@@ -7,11 +10,14 @@ import ./wording
 pub fn status(folder: Store) -> Text {
   (state, abandoned) = folder.inspect()
   headline = "{wording.headline(state)}\n"
-  if not state.has_open_round() { return headline }
+  open = state.open_challenges()
+  challenges = open.map(minute => "  {wording.minute(state.election, minute)}").join("")
+  if not state.has_open_round() { return headline + challenges }
 
   var rows = List<List<Text>>()
   for at, bundle in state.election.bundles {
     progress: Text = match state.slots[at] {
+      :waiting if state.awaits_chair(at) => "waiting for the chair"
       :waiting => "waiting for a teller"
       :claimed(ticket) if abandoned.has(ticket) =>
         "waiting for a teller, as {ticket.teller} has left"
@@ -25,6 +31,7 @@ pub fn status(folder: Store) -> Text {
   headline
     + wording.indented_table(rows, [:left, :right])
     + wording.lapsed_claims(state, state.round_number())
+    + challenges
 }
 
 // This is for a teller who has walked away, but whose process is still there.
@@ -39,13 +46,16 @@ pub fn reassign(folder: Store, name: Str) -> Text {
   }
 
   folder.update((edit state) => {
-    bundle = state.election.find_bundle(name)
-      else fail Problem { message: "no bundle is named {name}" }
+    bundle = bundle_named(state.election, name)
     :claimed(ticket) = copy state.slots[bundle]
       else fail Problem { message: "nobody is counting {name}" }
     _ = state.release(ticket, :reassigned)
     "{ticket.teller}'s claim on {name} is void. The bundle is waiting for a teller.\n"
   })
+}
+
+fn bundle_named(poll: Election, name: Str) -> Size {
+  poll.find_bundle(name) else fail Problem { message: "no bundle is named {name}" }
 }
 
 pub fn decide(folder: Store, name: Str) -> Text {
@@ -61,6 +71,10 @@ pub fn decide(folder: Store, name: Str) -> Text {
   }
 
   folder.update((edit state) => {
+    if state.has_open_challenge() {
+      fail Problem { message: "a challenge is open, so the chair has to rule on that first" }
+    }
+
     loser = state.election.find_candidate(name)
       else fail Problem { message: "no candidate is named {name}" }
     some(:tied(tied)) = state.verdict() else fail Problem { message: "there's no tie to decide" }
@@ -70,4 +84,45 @@ pub fn decide(folder: Store, name: Str) -> Text {
 
     "{wording.headline(state)}\n"
   })
+}
+
+pub fn challenge(folder: Store, bundle: Str, line: Int, by: Name) -> Text {
+  folder.update((edit state) => {
+    paper = find_paper(folder, state, bundle, line)
+    if not state.challenge(paper.place, paper.quoted, by) {
+      fail refusal(state.election, paper.place, "is already challenged")
+    }
+
+    last_minute(state)
+  })
+}
+
+pub fn let_stand(folder: Store, bundle: Str, line: Int) -> Text {
+  folder.update((edit state) => {
+    paper = find_paper(folder, state, bundle, line)
+    if not state.let_stand(paper.place, paper.quoted) {
+      fail refusal(state.election, paper.place, "isn't challenged")
+    }
+
+    last_minute(state)
+  })
+}
+
+// A ballot that a command names.
+data Paper { place: Place, quoted: Quotation }
+
+fn find_paper(folder: Store, state: Count, bundle: Str, line: Int) -> Paper {
+  poll = state.election
+  place = Place { bundle: bundle_named(poll, bundle), line }
+  text = folder.read_bundle(poll.bundles[place.bundle])
+  sealed = papers.ballot_line(text, line) else fail refusal(poll, place, "isn't a ballot")
+  Paper { place, quoted: wording.quotation(sealed) }
+}
+
+fn refusal(poll: Election, place: Place, reason: Str) -> Problem {
+  Problem { message: "{wording.place(poll, place)} {reason}" }
+}
+
+fn last_minute(state: Count) -> Text {
+  wording.minute(state.election, state.minutes[state.minutes.size - 1])
 }

@@ -53,7 +53,7 @@ pub fn read(text: Str, candidates: [Text]) -> Papers {
     prove line.bytes == trimmed(untrimmed)
     prove ballot_lines(lines[..index + 1])
       == ballot_lines(lines[..index]) + if is_ballot(line) { [line.bytes] } else { [] }
-    if line.is_empty() or line.starts_with("#") { continue }
+    if not has_ballot(line) { continue }
     ballot = Ballot.ranked(roll.read_ranking(line)) catch flaw {
       papers.invalid_lines.push(InvalidLine { number: index + 1, flaw })
       :invalid
@@ -65,6 +65,16 @@ pub fn read(text: Str, candidates: [Text]) -> Papers {
 
   papers
 }
+
+// Returns a line without its outer spaces, or none unless it's a ballot. The first is number 1.
+pub fn ballot_line(text: Str, number: Int) -> Str? {
+  lines = text.lines()
+  if not 1 <= number <= lines.size { return none }
+  line = unicode.trim(lines[number - 1])
+  if has_ballot(line) { line } else { none }
+}
+
+fn has_ballot(line: Str) -> Bool { not line.is_empty() and not line.starts_with("#") }
 
 // The candidates, by the keys of their names.
 type Roll { by_key: Map<Text, Candidate>, names: ProofOnly<List<Text>> }

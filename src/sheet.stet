@@ -1,5 +1,5 @@
-// The observers' sheet. It shows only rounds that are over, so as a count goes on, its sheet is
-// only ever added to.
+// The observers' sheet. It shows what has happened in order, and only rounds that are over, so as a
+// count goes on, its sheet is only ever added to.
 import ./count { Count }
 import ./election { Election }
 import ./history { PastRound }
@@ -15,6 +15,7 @@ pub fn write(state: Count) -> Text {
       :round_ended(past) => round_report(state, past)
       :tie_broken(loser) =>
         "  By the chair's ruling, {state.election.candidates[loser]} is eliminated.\n"
+      :minuted(minute) => "\n{wording.minute(state.election, minute)}"
     })
   }
 

@@ -13,9 +13,15 @@ import ./wording
 
 pub type Answer = yes | no | quit
 
-// `disputed` has the round and bundle of each tally that this teller wouldn't confirm. Those are
-// left for someone else.
-type Teller { folder: Store, name: Name, disputed: Set<(Size, Size)> = Set() }
+// A tally that a teller wouldn't confirm. It's left for someone else, until the round ends or the
+// chair makes another ruling.
+data Dispute { round: Int, bundle: Size, rulings_made: Size }
+
+fn Dispute.new(state: Count, bundle: Size) -> Dispute {
+  Dispute { round: state.round_number(), bundle, rulings_made: state.rulings_made() }
+}
+
+type Teller { folder: Store, name: Name, disputed: Set<Dispute> = Set() }
 
 // Returns when the count is over, or the teller quits.
 pub fn work(folder: Store, name: Name) {
@@ -53,6 +59,7 @@ fn work_on(joined: Election, folder: Store, name: Name) {
 
 fn idle_notice(state: Count) -> Text {
   if not state.has_open_round() { return wording.headline(state) }
+  if state.has_open_challenge() { return "Waiting for the chair to rule on a challenge." }
   "Waiting for other tellers to finish round {state.round_number()}."
 }
 
@@ -62,15 +69,17 @@ fn Teller.claim_next(self, edit state: Count) -> Ticket? {
   // Store.claim_bundle's rule on taking a claim back leaves this function out.
   claim never uses Count.release
 
-  // A teller is only idle if they've disputed every bundle that's waiting.
+  // A teller is only idle if they've disputed every bundle that's waiting for a teller.
   claim if result is none and state.has_open_round() {
     every bundle in 0..state.slots.size {
-      state.slots[bundle] is not :waiting or @disputed.has((state.round_number(), bundle))
+      state.slots[bundle] is not :waiting
+        or state.awaits_chair(bundle)
+        or @disputed.has(Dispute.new(state, bundle))
     }
   }
 
   for bundle in 0..state.slots.size {
-    if @disputed.has((state.round_number(), bundle)) { continue }
+    if @disputed.has(Dispute.new(state, bundle)) { continue }
     if state.claim_bundle(bundle, @name) is some(ticket) { return ticket }
   }
 
@@ -110,13 +119,25 @@ fn Teller.count_bundle(edit self, hold: Hold) -> Answer {
   match answer {
     :yes => @post(hold, counted)
     :no => {
-      @disputed.add((ticket.round, ticket.bundle))
-      @give_back(hold, :disputed)
+      now = @give_back(hold, :disputed)
+      if not is_overtaken(hold, now) {
+        @disputed.add(Dispute {
+          round: ticket.round,
+          bundle: ticket.bundle,
+          rulings_made: now.rulings_made(),
+        })
+      }
     }
-    :quit => @give_back(hold, :left)
+    :quit => _ = @give_back(hold, :left)
   }
 
   answer
+}
+
+// Whether the tally that a teller was shown is out of date, so that their no says nothing about the
+// next one.
+fn is_overtaken(hold: Hold, now: Count) -> Bool {
+  now.minutes_on(hold.ticket.bundle) != hold.state.minutes_on(hold.ticket.bundle)
 }
 
 // Shows a tally, and asks whether to post it. The end of the input counts as quitting.
@@ -207,13 +228,16 @@ fn Teller.post(self, hold: Hold, counted: Tally) {
   }
 }
 
-fn Teller.give_back(self, hold: Hold, reason: Lapse) {
-  _ = @folder.update((edit now) => {
+// Returns the count as that left it.
+fn Teller.give_back(self, hold: Hold, reason: Lapse) -> Count {
+  after = @folder.update((edit now) => {
     check_same_count(now, hold)
-    now.release(hold.ticket, reason)
+    _ = now.release(hold.ticket, reason)
+    copy now
   })
 
   say("Not posted. The bundle is left for another teller.")
+  after
 }
 
 // Someone may have removed the folder and opened a new count there, with the same ticket numbers.

@@ -2,6 +2,7 @@
 import unicode
 import ./count { Count }
 import ./election { Election }
+import ./minutes { Minute, Place, Quotation }
 import ./tally { Candidate, Tally }
 
 pub fn indented_table(rows: [List<Text>], alignments: [unicode.Align]) -> Text {
@@ -36,6 +37,27 @@ pub fn lapsed_claims(state: Count, round: Int) -> Text {
   }
 
   lines
+}
+
+// The line that announces a challenge or a ruling.
+pub fn minute(poll: Election, entry: Minute) -> Text {
+  ballot = "{place(poll, entry.place)}, \"{entry.quoted}\""
+  match entry.act {
+    :challenged(by) => "{by} challenges {ballot}.\n"
+    :stands => "The chair rules that {ballot}, stands.\n"
+  }
+}
+
+// As in "east line 4".
+pub fn place(poll: Election, at: Place) -> Text { "{poll.bundles[at.bundle].name} line {at.line}" }
+
+pub fn quotation(line: Str) -> Quotation {
+  var shown = ""
+  for char in line.chars {
+    shown.push_char(if char.is_unsafe_to_print() { ' ' } else { char })
+  }
+
+  Quotation(shown)
 }
 
 // A line for each bundle that has ballots, and just the same bytes as an earlier one.

@@ -1,0 +1,51 @@
+// The record of challenges and rulings. It's only ever added to, and which challenges are open is
+// worked out from it.
+import ./election { Name }
+
+// Where a ballot is sealed. Lines are numbered from 1.
+pub data Place { bundle: Size, line: Int }
+
+// How far a count had got: the number of rounds that were over, and of candidates who were out.
+pub data Stage { rounds: Size, dropped: Size }
+
+pub Stage is Ordered
+
+pub type Act = challenged(by: Name) | stands
+
+// It goes on the sheet as it is, like a name.
+pub type Quotation = Text where election.is_printable(it), "must be printable"
+
+// `quoted` is how the ballot read until then.
+pub data Minute { place: Place, quoted: Quotation, act: Act, stage: Stage }
+
+// A challenge is open until there's another minute on its ballot, which can only be a ruling.
+pub spec fn is_open(minutes: [Minute], at: Int) -> Bool {
+  minutes.get(at) is some(minute)
+    and minute.act is :challenged(_)
+    and every later in at + 1..minutes.size { minutes[later].place != minute.place }
+}
+
+// Returns those of one bundle, or else of them all, oldest first.
+pub fn open_challenges(minutes: [Minute], bundle: Size? = none) -> List<Minute> {
+  claim every at, minute in minutes {
+    if is_open(minutes, at) and (bundle is none or bundle == minute.place.bundle) {
+      result.has(minute)
+    }
+  }
+
+  claim every found in result {
+    (bundle is none or bundle == found.place.bundle)
+      and any at, minute in minutes { minute == found and is_open(minutes, at) }
+  }
+
+  var open = List<Minute>()
+  for at, minute in minutes {
+    if bundle is some(wanted) and minute.place.bundle != wanted { continue }
+    if minute.act is :challenged(_)
+        and minutes[at + 1..].all(later => later.place != minute.place) {
+      open.push(minute)
+    }
+  }
+
+  open
+}
