@@ -18,10 +18,15 @@ pub InvalidLine is Shown {
   fn text(self) -> Text { "line {@number} is invalid, as {@flaw.message}" }
 }
 
-// `ballots` has the invalid ones too, and `invalid_lines` says where they are.
-pub data Papers { ballots: List<Ballot> = [], invalid_lines: List<InvalidLine> = [] }
+// `ballots` has the invalid ones too, and `invalid_lines` says where they are. `numbers` has each
+// ballot's line number.
+pub data Papers {
+  ballots: List<Ballot> = [],
+  numbers: List<Int> = [],
+  invalid_lines: List<InvalidLine> = [],
+}
 
-const blank_paper = "-"
+pub const blank_paper = "-"
 
 // Whether a line that starts with this name would be read as a vote for it.
 pub fn can_be_ranked(name: Str) -> Bool {
@@ -32,6 +37,14 @@ pub fn read(text: Str, candidates: [Text]) -> Papers {
   // Each ballot line gives one ballot, which is what's written there.
   claim result.ballots.size == ballot_lines(text.lines()).size
   claim every at, line in ballot_lines(text.lines()) { means(line, result.ballots[at], candidates) }
+
+  // Each ballot has the number of the line that it was read from.
+  claim result.numbers.size == result.ballots.size
+  claim every at, number in result.numbers {
+    1 <= number <= text.lines().size
+      and means(trimmed(text.lines()[number - 1]), result.ballots[at], candidates)
+      and every earlier in 0..at { result.numbers[earlier] < number }
+  }
 
   // The lines that it points out are just those of the invalid ballots.
   claim result.invalid_lines.map(entry => entry.number - 1)
@@ -61,9 +74,39 @@ pub fn read(text: Str, candidates: [Text]) -> Papers {
 
     prove means(line, ballot, candidates)
     papers.ballots.push(ballot)
+    papers.numbers.push(index + 1)
   }
 
   papers
+}
+
+// Puts the chair's reading in place of the ballot on this line. An invalid one is a blank paper.
+pub fn Papers.amend(edit self, line: Int, reading: Ballot) {
+  require @numbers.size == @ballots.size
+  claim @numbers == old @numbers and @ballots.size == old @ballots.size
+  claim every at, number in @numbers {
+    @ballots[at] == if number == line { reading } else { (old @ballots)[at] }
+  }
+
+  for at, number in @numbers {
+    if number == line { @ballots[at] = reading }
+  }
+
+  @invalid_lines.retain(entry => entry.number != line)
+  if reading is :invalid {
+    earlier = @invalid_lines.count(entry => entry.number < line)
+    @invalid_lines.insert(earlier, InvalidLine { number: line, flaw: :blank })
+  }
+}
+
+// Reads what the chair says that a ballot is. Returns none unless that's one ballot line, and fails
+// with its flaw unless it's valid or blank.
+pub fn read_one(text: Str, candidates: [Text]) -> Ballot? {
+  claim if succeeds and result is some(ballot) { means(trimmed(text), ballot, candidates) }
+
+  line = unicode.trim(text)
+  if not has_ballot(line) or line.has('\n') { return none }
+  Ballot.ranked(Roll.new(candidates).read_ranking(line)) catch :blank { Ballot.invalid }
 }
 
 // Returns a line without its outer spaces, or none unless it's a ballot. The first is number 1.

@@ -2,11 +2,12 @@ const names: List<Text> = ["Ann", "Bo Li", "Zoë"]
 
 test "case, spaces and how an accent was typed don't matter" {
   expect read("ann>BO LI\n  Zoe\u{308} >\tAnn ", names)
-    == Papers { ballots: [:ranked([0, 1]), :ranked([2, 0])] }
+    == Papers { ballots: [:ranked([0, 1]), :ranked([2, 0])], numbers: [1, 2] }
 }
 
 test "comments, empty lines and a Windows editor's marks aren't ballots" {
-  expect read("\u{feff}# Block A\r\n\r\nAnn\r\n  \r\n", names) == Papers { ballots: [:ranked([0])] }
+  expect read("\u{feff}# Block A\r\n\r\nAnn\r\n  \r\n", names)
+    == Papers { ballots: [:ranked([0])], numbers: [3] }
   expect read("", names) == Papers {}
 }
 
@@ -21,6 +22,7 @@ test "a flawed paper is an invalid ballot, and its line is noted" {
   )
   expect read("# Block A\n{line}\nZoë\n", names) == Papers {
     ballots: [:invalid, :ranked([2])],
+    numbers: [2, 3],
     invalid_lines: [InvalidLine { number: 2, flaw }],
   }
 }
@@ -56,4 +58,23 @@ test "every line of up to four words is read as NOTES.md says" {
   }
 
   expect read(line, names).ballots == expected
+}
+
+test "amending a ballot is like retyping its line" {
+  var lines: List<Text> = ["# Block A", "Di", "", "Ann", "Ann > Ann", "-"]
+  var papers = read(lines.join("\n"), names)
+  for _ in 0..2 {
+    (number, typed) = (each(2, 4, 5, 6), each("-", "zoë>ann"))
+    papers.amend(number, read_one(typed, names) else panic("it's a ballot line"))
+    lines[number - 1] = typed
+    expect papers == read(lines.join("\n"), names)
+  }
+}
+
+test "a reading is one valid or blank ballot line" {
+  expect read_one(" bo li>ANN ", names) == :ranked([1, 0]) and read_one(" - ", names) == :invalid
+  for text in ["", " ", "# Ann", "Ann\n> Zoë", "Ann\nZoë"] { expect read_one(text, names) is none }
+  expect read_one("Ann >", names) fails :skipped_rank
+  expect read_one("Ann > -", names) fails :unknown_name
+  expect read_one("Ann > ann", names) fails :repeated_name
 }
