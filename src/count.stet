@@ -2,13 +2,14 @@
 // be proved.
 import json { Json }
 import ./election { Election, Name }
-import ./minutes { Act, Minute, Place, Quotation, Stage, is_open }
+import ./minutes { Minute, Place, Quotation, Stage, is_open }
 import ./reconcile { Posting, Round, covers, covers_all, only_moves_from, transfers }
-import ./tally { Ballot, Candidate, Tally }
+import ./tally { Ballot, Candidate, Tally, pile_of }
 import ./verdict { Verdict, ends_count, has_majority, is_last, stops_count }
 
 // A teller's claim on one bundle, for one round. No two tickets of a count have the same number.
-pub data Ticket { number: Size, teller: Name, round: Size, bundle: Size }
+// `attempt` is how many times the count had gone back, since a round may be counted again.
+pub data Ticket { number: Size, teller: Name, round: Size, bundle: Size, attempt: Size = 0 }
 
 // How far a bundle has got in the open round.
 pub type Slot = waiting | claimed(Ticket) | posted(Posting)
@@ -26,6 +27,10 @@ const unnumbered = 0
 
 pub data LapsedClaim { ticket: Ticket, reason: Lapse }
 
+// A count's rounds and eliminations as they were when a ruling sent it back. The first `kept` of
+// each still stood, and the rest were set aside.
+pub data Attempt { rounds: List<Round>, dropped: List<Candidate>, kept: Size }
+
 // `rounds` has the rounds that are over, and `dropped` has who went out after each. The last of
 // them has nobody if it decided the count, or ended in a tie. Otherwise the next round is open.
 pub type Count {
@@ -36,6 +41,7 @@ pub type Count {
   pub readonly tickets_issued: Size,
   pub readonly lapsed: List<LapsedClaim>,
   pub readonly minutes: List<Minute> = [],
+  pub readonly earlier: List<Attempt> = [],
 }
   // In every round, the votes plus the exhausted and invalid ballots equal the ballots cast.
   claim every round in @rounds {
@@ -44,28 +50,25 @@ pub type Count {
 
   // Nobody goes out except after a round that has every bundle in it.
   claim every round in @rounds { covers_all(round.postings, @election) }
-  claim @dropped.size <= @rounds.size <= @dropped.size + 1
 
-  // Whoever went out was in last place.
-  // allow(slow-guard): it only loops over candidates, who are few.
-  claim every at, loser in @dropped { is_last(loser, @rounds[at].totals.votes, @dropped[..at]) }
+  // allow(slow-guard): it reads each posted number about once, and candidates are few.
+  claim obeys_rules(@rounds, @dropped)
 
-  // The count never goes on after someone has won, or when there's no vote to count.
-  // allow(slow-guard): it only loops over candidates, who are few.
-  claim every at, round in @rounds { at == @dropped.size or not ends_count(round.totals.votes) }
-
-  // Whoever has gone out never has a vote again, and only their ballots move in the next round.
-  // allow(slow-guard): it reads each posted number about once.
-  claim every at, round in @rounds {
-    every bundle, posting in round.postings {
-      follows(posting.tally, bundle, @rounds, @dropped[..at])
-    }
+  // Rounds that were set aside kept the same rules, and the next attempt began with those before.
+  // allow(slow-guard): it reads each posted number about twice.
+  claim every attempt in @earlier {
+    obeys_rules(attempt.rounds, attempt.dropped)
+      and attempt.kept < attempt.rounds.size
+      and every round in attempt.rounds {
+        covers_all(round.postings, @election) and round.totals.total() == @election.cast
+      }
   }
 
-  // The count never stops without a reason.
-  // allow(slow-guard): it only loops over candidates, who are few.
-  claim if @rounds.size > @dropped.size {
-    stops_count(@rounds[@dropped.size].totals.votes, @dropped)
+  claim every at, attempt in @earlier {
+    match @earlier.get(at + 1) {
+      some(next) => attempt.leads_to(next.rounds, next.dropped)
+      none => attempt.leads_to(@rounds, @dropped)
+    }
   }
 
   claim @slots.size == @election.bundles.size
@@ -76,6 +79,7 @@ pub type Count {
       :waiting => true
       :claimed(ticket) => ticket.bundle == bundle
         and ticket.round == @rounds.size + 1
+        and ticket.attempt == @earlier.size
         and ticket.number <= @tickets_issued
       :posted(posting) => covers(posting.tally, @election, bundle)
         and follows(posting.tally, bundle, @rounds, @dropped)
@@ -87,12 +91,18 @@ pub type Count {
     entry.ticket.number <= @tickets_issued
       and entry.ticket.bundle < @slots.size
       and @slots[entry.ticket.bundle] != :claimed(entry.ticket)
-      and 1 <= entry.ticket.round <= @dropped.size + 1
+      and entry.ticket.attempt <= @earlier.size
+      and 1
+        <= entry.ticket.round
+        <= (@earlier.get(entry.ticket.attempt)?.dropped.size else @dropped.size) + 1
   }
 
   // No claim vanishes: as many were issued as have lapsed, have been posted or are still held.
   claim @tickets_issued
-    == @lapsed.size + @rounds.size * @slots.size + @slots.count(slot => slot is not :waiting)
+    == @lapsed.size
+      + @rounds.size * @slots.size
+      + @slots.count(slot => slot is not :waiting)
+      + @earlier.sum(attempt => attempt.rounds.size - attempt.kept) * @slots.size
 
   // A round doesn't stay open once its last bundle is in, and no bundle is out between rounds.
   claim any slot in @slots { slot is not :posted(_) }
@@ -105,8 +115,41 @@ pub type Count {
       and (@slots[minute.place.bundle] is :waiting or not is_open(@minutes, at))
   }
 
+  // allow(slow-guard): it reads each choice once.
+  claim every minute in @minutes {
+    if minute.act is :reads(reading) { ranks_candidates(reading, @election) }
+  }
+
   // The past doesn't change, and a ticket that has been used or lost never becomes good again.
   claim every method { @continues(old self) }
+
+// Whether a count could have had these rounds, and dropped these candidates after them.
+spec fn obeys_rules(rounds: [Round], dropped: [Candidate]) -> Bool {
+  dropped.size <= rounds.size <= dropped.size + 1
+    // Whoever went out was in last place.
+    and (every at, loser in dropped { is_last(loser, rounds[at].totals.votes, dropped[..at]) })
+    // The count never goes on after someone has won, or when there's no vote to count.
+    and (every at, round in rounds { at == dropped.size or not ends_count(round.totals.votes) })
+    // Whoever has gone out never has a vote again, and only their ballots move in the next round.
+    and (every at, round in rounds {
+      every bundle, posting in round.postings {
+        follows(posting.tally, bundle, rounds, dropped[..at])
+      }
+    })
+    // The count never stops without a reason.
+    and (rounds.size == dropped.size or stops_count(rounds[dropped.size].totals.votes, dropped))
+}
+
+spec fn Attempt.leads_to(self, rounds: [Round], dropped: [Candidate]) -> Bool {
+  @kept <= dropped.size and every at in 0..@kept {
+    rounds.get(at) == @rounds.get(at) and dropped.get(at) == @dropped.get(at)
+  }
+}
+
+fn ranks_candidates(ballot: Ballot, election: Election) -> Bool {
+  :ranked(choices) = ballot else return true
+  choices.all(choice => choice < election.candidates.size)
+}
 
 pub Count is Equal
 
@@ -211,38 +254,65 @@ pub spec fn Count.is_spent(self, ticket: Ticket) -> Bool {
   ticket.number <= @tickets_issued and not @is_current(ticket)
 }
 
-// Whether this count has all that an earlier state of it had. Each posted tally is still there,
-// each claim is still held or was posted or is recorded as lapsed, and no spent ticket is good
-// again.
+// Whether this count has all that an earlier state of it had. Each round and elimination is still
+// in its attempt, each claim is still held or was posted or is recorded as lapsed, each posted
+// tally is still there or is recorded as set aside, and no spent ticket is good again.
 pub spec fn Count.continues(self, was: Count) -> Bool {
   @election == was.election
-    and was.rounds.is_prefix_of(@rounds)
-    and was.dropped.is_prefix_of(@dropped)
+    and was.earlier.is_prefix_of(@earlier)
+    and was.rounds.is_prefix_of(@rounds_of(was.earlier.size))
+    and was.dropped.is_prefix_of(@dropped_in(was.earlier.size))
     and was.lapsed.is_prefix_of(@lapsed)
     and was.minutes.is_prefix_of(@minutes)
     and (every ticket: Ticket {
       if was.is_spent(ticket) { @is_spent(ticket) }
     })
     and every bundle, slot in was.slots {
-      kept = @posting_for(was.rounds.size, bundle)
+      kept = @posting_for(was.earlier.size, was.rounds.size, bundle)
       match slot {
         :waiting => true
         :claimed(ticket) => @is_current(ticket)
           or kept?.teller == ticket.teller
+          or @has_set_aside(was, bundle, ticket.teller)
           or any entry in @lapsed { entry.ticket == ticket }
-        :posted(posting) => kept == posting
+        :posted(posting) => kept == posting or @has_set_aside(was, bundle, posting.teller)
       }
     }
+}
+
+// Whether it has been recorded, since `was`, that this teller's tally in its open round is set
+// aside.
+spec fn Count.has_set_aside(self, was: Count, bundle: Int, teller: Name) -> Bool {
+  any at, entry in @lapsed {
+    at >= was.lapsed.size
+      and entry.reason is :set_aside
+      and entry.ticket.teller == teller
+      and entry.ticket.bundle == bundle
+      and entry.ticket.attempt == was.earlier.size
+      and entry.ticket.round == was.rounds.size + 1
+  }
+}
+
+spec fn Count.rounds_of(self, attempt: Int) -> [Round] {
+  if @earlier.get(attempt) is some(past) { past.rounds } else { @rounds }
+}
+
+spec fn Count.dropped_in(self, attempt: Int) -> [Candidate] {
+  if @earlier.get(attempt) is some(past) { past.dropped } else { @dropped }
 }
 
 pub proof fn continues_across(first: Count, second: Count, third: Count) {
   claim if second.continues(first) and third.continues(second) { third.continues(first) }
 }
 
-// `at` is a position in `rounds`, or their size for the open round.
-spec fn Count.posting_for(self, at: Int, bundle: Int) -> Posting? {
-  if @rounds.get(at) is some(round) { return round.postings.get(bundle) }
-  if @slots.get(bundle) is some(:posted(posting)) { posting } else { none }
+// `at` is a position in that attempt's rounds, or their size for the open round.
+spec fn Count.posting_for(self, attempt: Int, at: Int, bundle: Int) -> Posting? {
+  if @rounds_of(attempt).get(at) is some(round) { return round.postings.get(bundle) }
+  if attempt == @earlier.size and @slots.get(bundle) is some(:posted(posting)) {
+    posting
+  } else {
+    none
+  }
 }
 
 // Returns none unless the bundle is waiting to be counted, and has no open challenge.
@@ -264,7 +334,14 @@ pub fn Count.claim_bundle(edit self, bundle: Size, teller: Name) -> Ticket? {
     return none
   }
 
-  ticket = Ticket { number: @tickets_issued + 1, teller, round: @round_number(), bundle }
+  ticket = Ticket {
+    number: @tickets_issued + 1,
+    teller,
+    round: @round_number(),
+    bundle,
+    attempt: @earlier.size,
+  }
+
   @tickets_issued = ticket.number
   @slots[bundle] = :claimed(ticket)
   ticket
@@ -360,7 +437,7 @@ pub fn Count.challenge(edit self, place: Place, quoted: Quotation, by: Name) -> 
   require place.bundle < @slots.size
 
   if @is_challenged(place) { return false }
-  @take_minute(place, quoted, :challenged(by))
+  @record(Minute { place, quoted, act: :challenged(by), stage: @stage() })
   true
 }
 
@@ -369,16 +446,57 @@ pub fn Count.let_stand(edit self, place: Place, quoted: Quotation) -> Bool {
   require place.bundle < @slots.size
 
   if not @is_challenged(place) { return false }
-  @take_minute(place, quoted, :stands)
+  @record(Minute { place, quoted, act: :stands, stage: @stage() })
   true
 }
 
-fn Count.take_minute(edit self, place: Place, quoted: Quotation, act: Act) {
-  require place.bundle < @slots.size
+// Gives a ballot a new reading. If that moves it to another pile in a round that's over, the count
+// goes back to the earliest such round, and this returns true.
+pub fn Count.rule(
+  edit self,
+  place: Place,
+  quoted: Quotation,
+  sealed: Ballot,
+  reading: Ballot,
+) -> Bool {
+  require place.bundle < @slots.size, ranks_candidates(reading, @election)
 
-  @set_aside(place.bundle)
-  stage = Stage { rounds: @rounds.size, dropped: @dropped.size }
-  @minutes.push(Minute { place, quoted, act, stage })
+  minute = Minute { place, quoted, act: :reads(reading), stage: @stage() }
+  changed = @first_difference(minutes.reading_of(@minutes, place) else sealed, reading)
+  if changed is some(kept) { @go_back(kept) }
+  @record(minute)
+  changed is not none
+}
+
+// Returns the position of the first round that would have had these ballots in different piles.
+fn Count.first_difference(self, one: Ballot, other: Ballot) -> Size? {
+  for at in 0..@rounds.size {
+    if pile_of(one, @dropped[..at]) != pile_of(other, @dropped[..at]) { return at }
+  }
+
+  none
+}
+
+// Sets aside all the work in hand, and every round but the first `kept`.
+fn Count.go_back(edit self, kept: Size) {
+  require kept < @rounds.size
+
+  for bundle in 0..@slots.size { @set_aside(bundle) }
+  @earlier.push(Attempt { rounds: @rounds, dropped: @dropped, kept })
+  @rounds.truncate(kept)
+  @dropped.truncate(kept)
+}
+
+fn Count.stage(self) -> Stage {
+  Stage { attempt: @earlier.size, rounds: @rounds.size, dropped: @dropped.size }
+}
+
+fn Count.record(edit self, minute: Minute) {
+  require minute.place.bundle < @slots.size
+  require if minute.act is :reads(reading) { ranks_candidates(reading, @election) }
+
+  @set_aside(minute.place.bundle)
+  @minutes.push(minute)
 }
 
 // Voids a bundle's claim or posted tally in the open round, if it has one.
@@ -393,6 +511,7 @@ fn Count.set_aside(edit self, bundle: Size) {
       teller: posting.teller,
       round: @round_number(),
       bundle,
+      attempt: @earlier.size,
     }
   }
 

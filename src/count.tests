@@ -207,3 +207,62 @@ test "whatever the tellers do, the count agrees with one done by hand" (
 
   expect count.is_over()
 }
+
+const first_ballot = Place { bundle: 1, line: 1 }
+
+// Bo and Cy tie in round 1, the chair drops Cy, and Ann wins round 2.
+fn decided_count() -> Count {
+  var count = new_count()
+  count.post_votes(0, [2, 1, 2])
+  count.post_votes(1, [2, 2, 1])
+  expect count.break_tie(2)
+  count.post_votes(0, [3, 2, 0])
+  count.post_votes(1, [3, 2, 0])
+  count
+}
+
+test "a ruling sends the count back to the first round in which its ballot changes pile" {
+  was = decided_count()
+  cases: List<(Ballot, Size)> = [
+    (:invalid, 0),
+    (:ranked([0]), 0),
+    (:ranked([2, 1]), 1),
+    (:ranked([2]), 1),
+  ]
+  for (reading, kept) in cases {
+    var count = copy was
+    expect count.rule(first_ballot, "Cy > Ann", :ranked([2, 0]), reading)
+    expect count.rounds == was.rounds[..kept] and count.dropped == was.dropped[..kept]
+    expect count.earlier == [Attempt { rounds: was.rounds, dropped: was.dropped, kept }]
+    expect count.verdict() is none and count.ticket_for(0).round == kept + 1
+  }
+}
+
+test "rounds stand if the ballot stays in the piles that its latest reading put it in" {
+  var count = decided_count()
+  expect not count.rule(first_ballot, "Cy > Ann", :ranked([2, 0]), :ranked([2, 0, 1]))
+  expect count.verdict() == :elected(0)
+
+  count = new_count()
+  expect not count.rule(first_ballot, "Boo", :invalid, :ranked([1]))
+  count.post_votes(0, [2, 1, 2])
+  count.post_votes(1, [2, 3, 0])
+  expect not count.rule(first_ballot, "Bo", :invalid, :ranked([1, 0]))
+  expect count.rule(first_ballot, "Bo > Ann", :invalid, :invalid)
+}
+
+test "going back sets aside every bundle's work in order, and none of it is counted" {
+  var count = new_count()
+  count.post_votes(0, [2, 1, 2])
+  count.post_votes(1, [2, 3, 0])
+  count.post_votes(1, [2, 3, 0])
+  late = count.ticket_for(0, "Sam")
+  expect count.rule(first_ballot, "Ann", :ranked([0]), :ranked([1]))
+  expect count.lapsed.map(entry => entry.ticket.teller) == ["Sam", "Pat"]
+  expect count.slots == [:waiting, :waiting]
+
+  count.post_votes(0, [2, 1, 2])
+  count.post_votes(1, [1, 4, 0])
+  expect count.ticket_for(0, "Sam").round == late.round
+  expect count.post(late, Tally { votes: [4, 1, 0] }) fails :set_aside
+}

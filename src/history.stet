@@ -6,28 +6,26 @@ import ./tally { Candidate }
 import ./verdict { Verdict }
 
 // A round that's over, with the one that it followed and the candidates who were already out.
-pub data PastRound { round: Round, previous: Round?, dropped: List<Candidate> }
+pub data PastRound { attempt: Size, round: Round, previous: Round?, dropped: List<Candidate> }
 
 pub fn PastRound.number(self) -> Int { @dropped.size + 1 }
 
-pub type Event = round_ended(PastRound) | tie_broken(Candidate) | minuted(Minute)
+// `went_back` has a position in the count's earlier attempts.
+pub type Event = round_ended(PastRound) | tie_broken(Candidate) | minuted(Minute) | went_back(Size)
 
 // An event, and how far the count had got just after it.
 data Dated { stage: Stage, event: Event }
 
 pub fn of(state: Count) -> List<Event> {
-  var all = List<Dated>()
-  for at, round in state.rounds {
-    dropped = state.dropped[..at]
-    stage = Stage { rounds: at + 1, dropped: at }
-    past = PastRound { round, previous: state.rounds.get(at - 1), dropped }
-    all.push(Dated { stage, event: :round_ended(past) })
-
-    loser = state.dropped.get(at) else continue
-    if Verdict.of(round.totals.votes, dropped) is :tied(_) {
-      all.push(Dated { stage: Stage { ..stage, dropped: at + 1 }, event: :tie_broken(loser) })
-    }
+  var all = List<Dated>(), kept: Size = 0
+  for number, attempt in state.earlier {
+    add_rounds(edit all, number, attempt.rounds, attempt.dropped, kept)
+    kept = attempt.kept
+    stage = Stage { attempt: number + 1, rounds: kept, dropped: kept }
+    all.push(Dated { stage, event: :went_back(number) })
   }
+
+  add_rounds(edit all, state.earlier.size, state.rounds, state.dropped, kept)
 
   // The sort is stable, so minutes keep their order, and follow whatever began their stage.
   for minute in state.minutes {
@@ -36,4 +34,30 @@ pub fn of(state: Count) -> List<Event> {
 
   all.sort_by(dated => dated.stage)
   all.map(dated => dated.event)
+}
+
+// Adds an attempt's rounds and tie rulings, apart from the first `kept`, which an earlier one had.
+fn add_rounds(
+  edit all: List<Dated>,
+  attempt: Size,
+  rounds: [Round],
+  dropped: [Candidate],
+  kept: Size,
+) {
+  for at in kept..rounds.size {
+    stage = Stage { attempt, rounds: at + 1, dropped: at }
+    past = PastRound {
+      attempt,
+      round: rounds[at],
+      previous: rounds.get(at - 1),
+      dropped: dropped[..at],
+    }
+
+    all.push(Dated { stage, event: :round_ended(past) })
+
+    loser = dropped.get(at) else continue
+    if Verdict.of(rounds[at].totals.votes, dropped[..at]) is :tied(_) {
+      all.push(Dated { stage: Stage { ..stage, dropped: at + 1 }, event: :tie_broken(loser) })
+    }
+  }
 }

@@ -1,16 +1,19 @@
-// The record of challenges and rulings. It's only ever added to, and which challenges are open is
-// worked out from it.
+// The record of challenges and rulings. It's only ever added to, and both the open challenges and
+// the readings in force are worked out from it.
 import ./election { Name }
+import ./tally { Ballot }
 
 // Where a ballot is sealed. Lines are numbered from 1.
 pub data Place { bundle: Size, line: Int }
 
-// How far a count had got: the number of rounds that were over, and of candidates who were out.
-pub data Stage { rounds: Size, dropped: Size }
+// How far a count had got: the number of times that it had gone back, of rounds that were over and
+// of candidates who were out.
+pub data Stage { attempt: Size, rounds: Size, dropped: Size }
 
 pub Stage is Ordered
 
-pub type Act = challenged(by: Name) | stands
+// A ballot that reads as invalid is a blank paper.
+pub type Act = challenged(by: Name) | stands | reads(Ballot)
 
 // It goes on the sheet as it is, like a name.
 pub type Quotation = Text where election.is_printable(it), "must be printable"
@@ -48,4 +51,21 @@ pub fn open_challenges(minutes: [Minute], bundle: Size? = none) -> List<Minute> 
   }
 
   open
+}
+
+// Returns a ballot's latest ruled reading, or none if it counts as it was sealed.
+pub fn reading_of(minutes: [Minute], place: Place) -> Ballot? {
+  claim result == in_force(minutes, place)
+
+  for minute in reverse minutes {
+    if minute.place == place and minute.act is :reads(reading) { return reading }
+  }
+
+  none
+}
+
+pub spec fn in_force(minutes: [Minute], place: Place) -> Ballot? {
+  last = minutes.last() else return none
+  if last.place == place and last.act is :reads(reading) { return reading }
+  in_force(minutes[..minutes.size - 1], place)
 }

@@ -16,6 +16,11 @@ pub fn write(state: Count) -> Text {
       :tie_broken(loser) =>
         "  By the chair's ruling, {state.election.candidates[loser]} is eliminated.\n"
       :minuted(minute) => "\n{wording.minute(state.election, minute)}"
+      :went_back(number) => {
+        attempt = state.earlier[number]
+        wording.going_back(attempt.kept + 1)
+          + wording.lapsed_claims(state, number, attempt.rounds.size + 1)
+      }
     })
   }
 
@@ -30,7 +35,7 @@ fn round_report(state: Count, past: PastRound) -> Text {
   }
 
   tables
-    + wording.lapsed_claims(state, past.number())
+    + wording.lapsed_claims(state, past.attempt, past.number())
     + reconciliation(poll, past.round)
     + conclusion(poll, past)
 }

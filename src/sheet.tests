@@ -1,4 +1,5 @@
 import ./election { Bundle, Name }
+import ./minutes { Place }
 import ./tally { Ballot }
 
 const names: List<Name> = ["Ann", "Bo", "Cy", "Di", "Ed"]
@@ -111,4 +112,21 @@ test "each round adds to the sheet what an observer who follows every paper woul
         + "Reconciled by Sam: {votes} + {exhausted} exhausted + {invalid} invalid = {cast.size} cast.\n"
         + "{outcome}\n"
   }
+}
+
+test "a round that's set aside stays on the sheet, and its replacement follows" {
+  bundle = Bundle { name: "east", ballots: 1, sha256: "" }
+  var state = Count.new(Election.new(names[..2], [bundle], 1))
+  first = state.claim_bundle(0, "Pat") else panic("the round is open")
+  state.post(first, Tally { votes: [1, 0] })
+  before = write(state)
+  expect state.rule(Place { bundle: 0, line: 1 }, "ann", :ranked([0]), :ranked([1, 0]))
+  ruled = "{before}\nThe chair rules that east line 1, \"ann\", reads \"Bo > Ann\".\n"
+    + "The count goes back to round 1.\n"
+  expect write(state) == ruled
+
+  second = state.claim_bundle(0, "Pat") else panic("the round is open")
+  state.post(second, Tally { votes: [0, 1] })
+  expect write(state).starts_with("{ruled}\nRound 1\n")
+  expect write(state).ends_with("Bo is elected, with 1 of the 1 vote in play.\n")
 }

@@ -3,7 +3,8 @@ import unicode
 import ./count { Count }
 import ./election { Election }
 import ./minutes { Minute, Place, Quotation }
-import ./tally { Candidate, Tally }
+import ./papers
+import ./tally { Ballot, Candidate, Tally }
 
 pub fn indented_table(rows: [List<Text>], alignments: [unicode.Align]) -> Text {
   unicode.format_table(rows, alignments).lines().map(line => "  {line}\n").join("")
@@ -28,10 +29,10 @@ pub fn tally_table(poll: Election, tally: Tally, dropped: [Candidate]) -> Text {
 }
 
 // A line for each of a round's claims that ended without a result.
-pub fn lapsed_claims(state: Count, round: Int) -> Text {
+pub fn lapsed_claims(state: Count, attempt: Size, round: Int) -> Text {
   var lines = ""
   for entry in state.lapsed {
-    if entry.ticket.round != round { continue }
+    if entry.ticket.attempt != attempt or entry.ticket.round != round { continue }
     bundle = state.election.bundles[entry.ticket.bundle]
     lines.add("  Bundle {bundle.name}: {entry.ticket.teller} {entry.reason.description}.\n")
   }
@@ -45,8 +46,17 @@ pub fn minute(poll: Election, entry: Minute) -> Text {
   match entry.act {
     :challenged(by) => "{by} challenges {ballot}.\n"
     :stands => "The chair rules that {ballot}, stands.\n"
+    :reads(reading) => "The chair rules that {ballot}, reads \"{ranking(poll, reading)}\".\n"
   }
 }
+
+// As in "Cy > Bo".
+pub fn ranking(poll: Election, reading: Ballot) -> Text {
+  :ranked(choices) = reading else return papers.blank_paper
+  choices.map(choice => poll.candidates[choice]).join(" > ")
+}
+
+pub fn going_back(round: Int) -> Text { "The count goes back to round {round}.\n" }
 
 // As in "east line 4".
 pub fn place(poll: Election, at: Place) -> Text { "{poll.bundles[at.bundle].name} line {at.line}" }
