@@ -2,11 +2,12 @@
 import io
 import ./count { Count }
 import ./election { Election }
-import ./history { Event }
-import ./papers
+import ./history { Event, minutes_in }
+import ./minutes { as_ruled }
+import ./papers { Papers }
 import ./problem { Problem }
 import ./store { Store }
-import ./tally { Ballot, Tally }
+import ./tally { Tally }
 
 // `event` is the round's position in the count's history, and `round` is its number.
 data FalseTally { event: Size, round: Int, bundle: Size }
@@ -34,9 +35,7 @@ pub fn check(folder: Store, state: Count) {
       }
     }
 
-    if first_false_tally(poll, events, at, found.ballots) is some(wrong) {
-      false_tallies.push(wrong)
-    }
+    if first_false_tally(poll, events, at, found) is some(wrong) { false_tallies.push(wrong) }
   }
 
   first = false_tallies.min_by(wrong => wrong.event) else return
@@ -48,16 +47,19 @@ fn first_false_tally(
   poll: Election,
   events: [Event],
   bundle: Size,
-  ballots: [Ballot],
+  take sealed: Papers,
 ) -> FalseTally? {
-  claim every at in 0..(result?.event else events.size) { is_true(events[at], bundle, ballots) }
+  require sealed.numbers.size == sealed.ballots.size
+  claim every at in 0..(result?.event else events.size) { is_true(events, at, bundle, old sealed) }
 
   // A true tally is never called false.
-  claim if result is some(wrong) { not is_true(events[wrong.event], bundle, ballots) }
+  claim if result is some(wrong) { not is_true(events, wrong.event, bundle, old sealed) }
 
+  var found = sealed
   for at, event in events {
+    if event is :minuted(minute) { minute.apply(bundle, edit found) }
     :round_ended(past) = event else continue
-    recount = Tally.of(ballots, poll.candidates.size, past.dropped)
+    recount = Tally.of(found.ballots, poll.candidates.size, past.dropped)
     if past.round.postings[bundle].tally != recount {
       return FalseTally { event: at, round: past.number(), bundle }
     }
@@ -66,19 +68,21 @@ fn first_false_tally(
   none
 }
 
-// Whether a bundle's saved tally is what these ballots give, for those standing in that round.
-spec fn is_true(event: Event, bundle: Int, ballots: [Ballot]) -> Bool {
-  :round_ended(past) = event else return true
+// Whether a bundle's saved tally is what its ballots give, by the rulings that came before that
+// round's end, for those standing in it.
+spec fn is_true(events: [Event], at: Int, bundle: Size, sealed: Papers) -> Bool {
+  :round_ended(past) = events[at] else return true
+  ballots = as_ruled(sealed, bundle, minutes_in(events[..at]))
   past.round.postings[bundle].tally.is_of(ballots, past.dropped)
 }
 
 // Whether a text with this bundle's SHA-256 has been read, and has its number of ballots and its
 // tally in every round that's over.
-pub spec fn is_borne_out(poll: Election, events: [Event], bundle: Int) -> Bool {
+pub spec fn is_borne_out(poll: Election, events: [Event], bundle: Size) -> Bool {
   any papers.read(text, candidates) returned found {
     election.fingerprint(text) == poll.bundles[bundle].sha256
       and candidates == poll.candidates
       and found.ballots.size == poll.bundles[bundle].ballots
-      and every event in events { is_true(event, bundle, found.ballots) }
+      and every at in 0..events.size { is_true(events, at, bundle, found) }
   }
 }

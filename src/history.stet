@@ -61,3 +61,10 @@ fn add_rounds(
     }
   }
 }
+
+// The challenges and rulings among these events.
+pub spec fn minutes_in(events: [Event]) -> [Minute] {
+  last = events.last() else return []
+  before = minutes_in(events[..events.size - 1])
+  if last is :minuted(minute) { before + [minute] } else { before }
+}

@@ -7,12 +7,12 @@ import ./audit
 import ./count { Count }
 import ./election { Bundle, Election, Name, SetupError }
 import ./history
+import ./minutes
 import ./oversight
 import ./papers
 import ./problem { Problem }
 import ./sheet
 import ./store { Store }
-import ./tally { Tally }
 import ./teller
 import ./wording
 
@@ -23,19 +23,21 @@ claim before Count.post(_, ticket, counted) {
 }
 
 // A tally that can be counted was made from a text with the SHA-256 of its own bundle, for this
-// count's candidates in their order, and for those who are standing in this round.
+// count's candidates in their order, by the readings now in force, and for those who are standing
+// in this round.
 claim before Count.post(state, ticket, counted) {
   if state.is_current(ticket) {
     poll = state.election
     last papers.read(text, candidates) returned found
       and election.fingerprint(text) == poll.bundles[ticket.bundle].sha256
       and candidates == poll.candidates
-      and counted == Tally.of(found.ballots, candidates.size, state.dropped)
+      and counted.votes.size == candidates.size
+      and counted.is_of(minutes.as_ruled(found, ticket.bundle, state.minutes), state.dropped)
   }
 }
 
-// Every tally on a sheet is what its bundle's sealed ballots give, for those standing in that
-// round.
+// Every tally on a sheet is what its bundle's sealed ballots give, by the rulings above it, for
+// those standing in that round.
 claim before sheet.write(state) {
   every bundle in 0..state.election.bundles.size {
     audit.is_borne_out(state.election, history.of(state), bundle)
@@ -91,8 +93,9 @@ data Decide {
 }
 
 data Rule {
+  reads: Text?,  // what it says, or - for a blank paper
   stands: Bool,  // close its challenge, and leave it as it reads
-} where stands, "give --stands"
+} where stands == (reads is none), "give either --reads or --stands"
 
 type Files = List<cli.File> where it.size > 0
 type Names = List<Name> where it.size > 0, "is needed"
@@ -101,7 +104,7 @@ Command is cli.Cli
 Open is cli.Cli { candidates as "-c --candidate NAME", cast as "--cast N" }
 Tell is cli.Cli { name as "--as NAME" }
 Decide is cli.Cli { loser as "--drop NAME" }
-Rule is cli.Cli
+Rule is cli.Cli { reads as "--reads RANKING" }
 
 fn open_count(folder: Store, files: [cli.File], options: Open) {
   // Each count gets its own id, whatever its input.
@@ -153,6 +156,8 @@ fn run(command: Command) {
       io.write_stdout(oversight.decide(Store.new(folder.path()), ruling.loser))
     :challenge(folder, bundle, line, options) =>
       io.write_stdout(oversight.challenge(Store.new(folder.path()), bundle, line, options.name))
+    :rule(folder, bundle, line, Rule { reads: some(ranking), .. }) =>
+      io.write_stdout(oversight.rule(Store.new(folder.path()), bundle, line, ranking))
     :rule(folder, bundle, line, _) =>
       io.write_stdout(oversight.let_stand(Store.new(folder.path()), bundle, line))
     :sheet(folder) => print_sheet(Store.new(folder.path()))

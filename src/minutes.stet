@@ -1,6 +1,7 @@
 // The record of challenges and rulings. It's only ever added to, and both the open challenges and
 // the readings in force are worked out from it.
 import ./election { Name }
+import ./papers { Papers }
 import ./tally { Ballot }
 
 // Where a ballot is sealed. Lines are numbered from 1.
@@ -68,4 +69,30 @@ pub spec fn in_force(minutes: [Minute], place: Place) -> Ballot? {
   last = minutes.last() else return none
   if last.place == place and last.act is :reads(reading) { return reading }
   in_force(minutes[..minutes.size - 1], place)
+}
+
+// A bundle's ballots, each as it was sealed unless a ruling in these minutes says otherwise.
+pub spec fn as_ruled(sealed: Papers, bundle: Size, minutes: [Minute]) -> [Ballot] {
+  range_list(0, sealed.ballots.size).map(at => ballot_as_ruled(sealed, bundle, minutes, at))
+}
+
+spec fn ballot_as_ruled(sealed: Papers, bundle: Size, minutes: [Minute], at: Int) -> Ballot {
+  (some(ballot), some(line)) = (sealed.ballots.get(at), sealed.numbers.get(at)) else return :invalid
+  in_force(minutes, Place { bundle, line }) else ballot
+}
+
+pub fn apply_all(minutes: [Minute], bundle: Size, take sealed: Papers) -> Papers {
+  require sealed.numbers.size == sealed.ballots.size
+  claim result.ballots == as_ruled(old sealed, bundle, minutes)
+
+  var found = sealed
+  for minute in minutes { minute.apply(bundle, edit found) }
+  found
+}
+
+// Amends a bundle's ballots if this is a new reading of one of them.
+pub fn Minute.apply(self, bundle: Size, edit found: Papers) {
+  require found.numbers.size == found.ballots.size
+
+  if @place.bundle == bundle and @act is :reads(reading) { found.amend(@place.line, reading) }
 }

@@ -5,6 +5,7 @@ import ./minutes { Place, Quotation }
 import ./papers
 import ./problem { Problem }
 import ./store { Store }
+import ./tally { Ballot }
 import ./wording
 
 pub fn status(folder: Store) -> Text {
@@ -108,15 +109,39 @@ pub fn let_stand(folder: Store, bundle: Str, line: Int) -> Text {
   })
 }
 
+pub fn rule(folder: Store, bundle: Str, line: Int, ranking: Str) -> Text {
+  folder.update((edit state) => {
+    paper = find_paper(folder, state, bundle, line)
+    reading = read_ranking(state.election, ranking)
+    went_back = state.rule(paper.place, paper.quoted, paper.sealed, reading)
+    last_minute(state) + if went_back { wording.going_back(state.round_number()) } else { "" }
+  })
+}
+
+fn read_ranking(poll: Election, ranking: Str) -> Ballot {
+  reading = papers.read_one(ranking, poll.candidates) catch flaw {
+    fail Problem { message: "the ranking is invalid, as {flaw.message}" }
+  }
+
+  reading else fail Problem { message: "the ranking is invalid, as it isn't a ballot line" }
+}
+
 // A ballot that a command names.
-data Paper { place: Place, quoted: Quotation }
+data Paper { place: Place, sealed: Ballot, quoted: Quotation }
 
 fn find_paper(folder: Store, state: Count, bundle: Str, line: Int) -> Paper {
   poll = state.election
   place = Place { bundle: bundle_named(poll, bundle), line }
   text = folder.read_bundle(poll.bundles[place.bundle])
-  sealed = papers.ballot_line(text, line) else fail refusal(poll, place, "isn't a ballot")
-  Paper { place, quoted: wording.quotation(sealed) }
+  written = papers.ballot_line(text, line) else fail refusal(poll, place, "isn't a ballot")
+  sealed = (papers.read_one(written, poll.candidates) catch _ { Ballot.invalid })
+    else panic("it's a ballot line")
+  shown: Text = match minutes.reading_of(state.minutes, place) {
+    some(reading) => wording.ranking(poll, reading)
+    none => written
+  }
+
+  Paper { place, sealed, quoted: wording.quotation(shown) }
 }
 
 fn refusal(poll: Election, place: Place, reason: Str) -> Problem {

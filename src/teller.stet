@@ -5,6 +5,7 @@ import tasks
 import unix { InputMode }
 import ./count { Count, Lapse, Refusal, Ticket }
 import ./election { Election, Name }
+import ./minutes
 import ./papers { InvalidLine }
 import ./problem { Problem }
 import ./store { Hold, Store }
@@ -112,7 +113,8 @@ fn Teller.count_bundle(edit self, hold: Hold) -> Answer {
   ticket = hold.ticket
   poll = state.election
   bundle = poll.bundles[ticket.bundle]
-  found = papers.read(@folder.read_bundle(bundle), poll.candidates)
+  sealed = papers.read(@folder.read_bundle(bundle), poll.candidates)
+  found = minutes.apply_all(state.minutes, ticket.bundle, sealed)
   counted = Tally.of(found.ballots, poll.candidates.size, state.dropped)
 
   answer = confirm(state, ticket, counted, found.invalid_lines)
@@ -137,7 +139,8 @@ fn Teller.count_bundle(edit self, hold: Hold) -> Answer {
 // Whether the tally that a teller was shown is out of date, so that their no says nothing about the
 // next one.
 fn is_overtaken(hold: Hold, now: Count) -> Bool {
-  now.minutes_on(hold.ticket.bundle) != hold.state.minutes_on(hold.ticket.bundle)
+  now.earlier.size != hold.ticket.attempt
+    or now.minutes_on(hold.ticket.bundle) != hold.state.minutes_on(hold.ticket.bundle)
 }
 
 // Shows a tally, and asks whether to post it. The end of the input counts as quitting.
@@ -241,10 +244,11 @@ fn Teller.give_back(self, hold: Hold, reason: Lapse) -> Count {
 }
 
 // Someone may have removed the folder and opened a new count there, with the same ticket numbers.
-// Or they may have restored a copy of this one, in which the chair then ruled another way on a tie.
+// Or they may have restored a copy of this one, in which the chair then ruled another way.
 fn check_same_count(now: Count, hold: Hold) {
-  has_other_losers = now.holds(hold.ticket) and now.dropped != hold.state.dropped
-  if now.election != hold.state.election or has_other_losers { fail store.different_count }
+  has_other_rulings =
+    now.holds(hold.ticket) and (now.dropped != hold.state.dropped or is_overtaken(hold, now))
+  if now.election != hold.state.election or has_other_rulings { fail store.different_count }
 }
 
 fn say(line: Str) { io.write_stdout("{line}\n") }
