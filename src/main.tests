@@ -1429,3 +1429,295 @@ test "the prompt and later quotations follow the latest readings" with scenarios
     expect tell("Pat", "q").stdout.starts_with(shown)
   })
 }
+
+test "there's no sheet if a round that was set aside, or a reading, has been forged"
+    with scenarios {
+  with_finished_count(() => {
+    _ = output_of("rule count west 7 --reads Cy>Ann")
+    teller_at("Pat", 2, "east").type_text("y\ny\n")
+    wait(1s)
+    expect output_of("sheet count").count("\nRound 2\n") == 2
+    if each(true, false) {
+      forge(`[3,3,0],"exhausted":1`, `[3,4,0],"exhausted":0`)
+      forge(`[5,6,0],"exhausted":1`, `[5,7,0],"exhausted":0`)
+    } else {
+      forge(`"ranked":[2,0]`, `"ranked":[2,1]`)
+    }
+
+    expect run_command("sheet count") == mismatch(2, "west")
+  })
+}
+
+test "a saved count is refused if its minutes or what was set aside break the rules"
+    with scenarios {
+  with_finished_count(() => {
+    _ = output_of("rule count west 7 --reads Cy>Ann")
+    _ = tell("Sam", "y")
+    _ = output_of("challenge count west 1 --as Lee")
+    (from, to) = each(
+      (`"ranked":[2,0]`, `"ranked":[2,3]`),
+      (`"bundle":1,"line":7`, `"bundle":2,"line":7`),
+      (`"bundle":1,"line":1`, `"bundle":0,"line":1`),
+      (`"quoted":"Cy"`, `"quoted":"Cy\n"`),
+      (`"kept":1`, `"kept":2`),
+      (`"dropped":[2],"kept"`, `"dropped":[1],"kept"`),
+      (`"reconciled_by":"Pat"},`, `"reconciled_by":"Lee"},`),
+    )
+    expect_edit_is_refused(from, to)
+  })
+}
+
+test "a tally isn't posted to a copy of the count in which its ballot reads another way"
+    with scenarios {
+  with_count(() => {
+    backup = read_file("count/count.json") else panic("the count was opened")
+    _ = output_of("rule count east 4 --reads Ann")
+    pat = teller_at("Pat", 1, "east")
+    var other = json.decode_saved<Count>(backup)
+    _ = other.claim_bundle(0, "Pat")
+    write_file("count/count.json", json.encode(other))
+    pat.type_text("y\n")
+    expect pat.wait_for_exit(1s) == 1 and pat.stderr() == replaced
+  })
+}
+
+test "a no from before the count went back doesn't keep a teller from the recount" with scenarios {
+  with_count(() => {
+    _ = tell("Sam", "y y")
+    pat = teller_at("Pat", 2, "east")
+    pat.type_text("n\n")
+    expect_output(pat, "Round 2, bundle west")
+    expect output_of("rule count east 6 --reads Bo").ends_with("back to round 1.\n")
+    pat.type_text("n\ny\ny\ny\ny\n")
+    expect pat.wait_for_exit(1s) == 0 and pat.stdout().ends_with("Bo is elected.\n")
+  })
+}
+
+const overview: List<Text> = ["sheet count", "status count"]
+
+test "whatever fails, a challenge or a ruling on a ballot is made whole or not at all"
+    with scenarios {
+  with_count(() => {
+    _ = tell("Pat", "y y y")
+    command = each("challenge count east 6 --as Lee", "rule count east 6 --reads Bo")
+    check_all_or_nothing(command, reads: overview)
+  })
+}
+
+test "challenges and rulings that are made at once take turns" with scenarios {
+  with_tie(() => {
+    reach_tie()
+    other = each(
+      "challenge count all 7 --as Kim",
+      "rule count all 7 --reads Bo",
+      "decide count --drop Bo",
+    )
+    check_concurrent("challenge count all 7 --as Lee", other, reads: overview)
+  })
+}
+
+test "tellers may work at once in any order, while a ballot is challenged and ruled on"
+    with scenarios {
+  with_count(() => {
+    runs = simulate(only: [], () => {
+      tasks.map_index(3, at => match at {
+        0 => tell("Pat", "y ".repeat(10))
+        1 => tell("Sam", "y ".repeat(10))
+        else => {
+          _ = output_of("challenge count east 4 --as Lee")
+          run_command("rule count east 4 --reads Cy>Ann")
+        }
+      })
+    })
+
+    expect runs.all(run => run.exit_code == 0)
+    _ = tell("Kim", always_yes)  // The others may have finished before the ruling.
+    expect output_of("sheet count").ends_with("Ann is elected, with 6 of the 11 votes in play.\n")
+  })
+}
+
+const runners: List<Text> = ["Ann", "Bo", "Cy", "Di"]
+const boxes: List<Text> = ["east", "west"]
+
+// The first five papers are east's. Di goes out, and then Bo and Cy tie.
+const papers_cast: List<Text> = [
+  "Ann", "Ann > Bo", "Bo > Cy", "Cy > Bo > Ann", "-",
+  "Ann > Di", "Bo", "Cy > Di > Ann", "Di", "-",
+]
+
+type PaperIndex = Int where 0 <= it <= 9
+type Runner = Int where 0 <= it <= 3
+
+// `stands` picks one of the open challenges, and `adds` gives a paper one more choice.
+type Move =
+  | yes(times: Runner)
+  | challenge(PaperIndex)
+  | stands(u8)
+  | reads(PaperIndex, like: PaperIndex)
+  | adds(PaperIndex, Runner)
+  | decide(Runner)
+
+// Keeps a count by hand, with Pat as its only teller, and shares no code with the real one. `story`
+// has the lines that the sheet should have, apart from its tables and verdicts.
+type Clerk {
+  papers: List<Text> = papers_cast,
+  rounds_over: Size = 0,
+  out: List<Text> = [],
+  posted: [Bool; 2] = [false; 2],
+  held: Size? = none,
+  is_at_prompt: Bool = false,
+  challenged: List<PaperIndex> = [],
+  lapses: Text = "",
+  story: Text = "",
+}
+
+fn pile_by_hand(paper: Str, out: [Text]) -> Text {
+  if paper == "-" { return "(invalid)" }
+  paper.split_text(" > ").first_where(name => not out.has(name)) else "(exhausted)"
+}
+
+// These two are about the last round that's over.
+fn Clerk.votes(self) -> List<Size> {
+  runners.map(name => @papers.count(paper => pile_by_hand(paper, @out[..@rounds_over - 1]) == name))
+}
+
+// It's empty if that round decided the count.
+fn Clerk.weakest(self) -> List<Text> {
+  votes = @votes()
+  if votes.sum() == 0 or votes.any(own => 2 * own > votes.sum()) { return [] }
+  standing = [0, 1, 2, 3].filter(at => not @out.has(runners[at]))
+  standing.filter(at => standing.all(other => votes[at] <= votes[other])).map(at => runners[at])
+}
+
+fn Clerk.is_counting(self) -> Bool { @rounds_over == @out.size }
+
+fn Clerk.offer_bundle(edit self) {
+  if @is_at_prompt or not @is_counting() { return }
+  @held = [0, 1].find_where(box => not @posted[box] and @challenged.all(paper => paper / 5 != box))
+  @is_at_prompt = @held is not none
+}
+
+fn Clerk.hear_yes(edit self) {
+  @is_at_prompt = false
+  box = @held.take() else return
+  @posted[box] = true
+  if @posted.has(false) { return }
+  @posted = [false; 2]
+  @rounds_over += 1
+  @story.add("Round {@rounds_over}\n{replace(edit @lapses, "")}")
+  if @weakest() is [loser] { @out.push(loser) }
+}
+
+fn Clerk.set_aside(edit self, box: Size) {
+  if not @posted[box] and @held != box { return }
+  @lapses.add("  Bundle {boxes[box]}: Pat had the tally set aside.\n")
+  @posted[box] = false
+  if @held == box { @held = none }
+}
+
+fn Clerk.describe(self, paper: PaperIndex) -> Text {
+  "{boxes[paper / 5]} line {paper % 5 + 1}, \"{@papers[paper]}\""
+}
+
+fn Clerk.announce(edit self, command: Str, paper: PaperIndex, options: Str, printed: Str) {
+  expect output_of("{command} count {boxes[paper / 5]} {paper % 5 + 1} {options}") == printed
+  @story.add(printed)
+  @challenged.retain(other => other != paper)
+  @set_aside(paper / 5)
+}
+
+fn Clerk.rule(edit self, paper: PaperIndex, reading: Str) {
+  ruling = "The chair rules that {@describe(paper)}, reads \"{reading}\".\n"
+  was = replace(edit @papers[paper], reading)
+  for at in 0..@rounds_over {
+    if pile_by_hand(was, @out[..at]) == pile_by_hand(reading, @out[..at]) { continue }
+    for box in 0..2 { @set_aside(box) }
+    @announce(
+      "rule",
+      paper,
+      "--reads '{reading}'",
+      "{ruling}The count goes back to round {at + 1}.\n",
+    )
+    @story.add(replace(edit @lapses, ""))
+    @rounds_over = at
+    return @out.truncate(at)
+  }
+
+  @announce("rule", paper, "--reads '{reading}'", ruling)
+}
+
+// Makes a move in the real count too.
+fn Clerk.make(edit self, move: Move, pat: HostProcess) {
+  match move {
+    :yes(times) => for _ in 0..=times {
+      if not @is_at_prompt { return }
+      pat.type_text("y\n")
+      wait(1s)
+      @hear_yes()
+      @offer_bundle()
+    }
+    :challenge(paper) => {
+      if @challenged.has(paper) { return @rule(paper, copy @papers[9 - paper]) }
+      @announce("challenge", paper, "--as Lee", "Lee challenges {@describe(paper)}.\n")
+      @challenged.push(paper)
+    }
+    :stands(pick) => if not @challenged.is_empty() {
+      paper = @challenged[Int(pick) % @challenged.size]
+      @announce("rule", paper, "--stands", "The chair rules that {@describe(paper)}, stands.\n")
+    }
+    :reads(paper, like) => @rule(paper, papers_cast[like])
+    :adds(paper, choice) => if @papers[paper] != "-"
+        and not @papers[paper].contains(runners[choice]) {
+      @rule(paper, "{@papers[paper]} > {runners[choice]}")
+    }
+    :decide(choice) => {
+      loser = runners[choice]
+      may = not @is_counting() and @challenged.is_empty() and @weakest().has(loser)
+      expect run_command("decide count --drop {loser}").exit_code == if may { 0 } else { 1 }
+      if not may { return }
+      @out.push(loser)
+      @story.add("  By the chair's ruling, {loser} is eliminated.\n")
+    }
+  }
+}
+
+fn story_of(shown: Str) -> Text {
+  starts = ["Round ", "Lee ", "The ", "  By "]
+  told = shown.lines()
+    .filter(line => starts.any(start => line.starts_with(start)) or line.contains(": Pat "))
+  told.map(line => "{line}\n").join("")
+}
+
+// Random moves seldom get this far: to the tie, past it, to a winner and back to round 3.
+const opening: List<Move> = [:yes(3), :decide(1), :yes(1), :adds(6, 2)]
+
+test "whatever is challenged and ruled, the count and its sheet agree with a clerk's" (
+  head_start: u8,
+  moves: [Move; 24],
+) with scenarios {
+  set_time_limit(120s)
+  with_bundles(() => {
+    for at, box in boxes { write_file(box, papers_cast[5 * at..5 * at + 5].join("\n")) }
+    _ = output_of("open count --cast 10 -c Ann -c Bo -c Cy -c Di east west")
+    var clerk = Clerk {}, pat = start_teller("Pat"), before = ""
+    for move in opening[..Int(head_start) % (opening.size + 1)] + moves[..] {
+      if pat.wait_for_exit(100ms) is some(code) {
+        expect code == 0
+        pat = start_teller("Pat")
+        wait(100ms)
+      }
+
+      clerk.offer_bundle()
+      clerk.make(move, pat)
+      wait(100ms)
+      shown = output_of("sheet count")
+      expect shown.starts_with(before) and story_of(shown) == clerk.story
+      before = shown
+
+      state = saved_count()
+      expect state.rounds.size == clerk.rounds_over
+      expect state.dropped.map(loser => runners[loser]) == clerk.out
+      if state.rounds.last() is some(round) { expect round.totals.votes == clerk.votes() }
+    }
+  })
+}
