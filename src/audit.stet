@@ -50,13 +50,18 @@ fn first_false_tally(
   take sealed: Papers,
 ) -> FalseTally? {
   require sealed.numbers.size == sealed.ballots.size
-  claim every at in 0..(result?.event else events.size) { is_true(events, at, bundle, old sealed) }
+  claim every at in 0..(result?.event else events.size) {
+    is_true(poll, events, at, bundle, old sealed)
+  }
 
   // A true tally is never called false.
-  claim if result is some(wrong) { not is_true(events, wrong.event, bundle, old sealed) }
+  claim if result is some(wrong) { not is_true(poll, events, wrong.event, bundle, old sealed) }
 
   var found = sealed
   for at, event in events {
+    invariant found.numbers == (old sealed).numbers
+    invariant found.ballots == as_ruled(old sealed, bundle, minutes_in(events[..at]))
+
     if event is :minuted(minute) { minute.apply(bundle, edit found) }
     :round_ended(past) = event else continue
     recount = Tally.of(found.ballots, poll.candidates.size, past.dropped)
@@ -70,10 +75,11 @@ fn first_false_tally(
 
 // Whether a bundle's saved tally is what its ballots give, by the rulings that came before that
 // round's end, for those standing in it.
-spec fn is_true(events: [Event], at: Int, bundle: Size, sealed: Papers) -> Bool {
+spec fn is_true(poll: Election, events: [Event], at: Int, bundle: Size, sealed: Papers) -> Bool {
   :round_ended(past) = events[at] else return true
   ballots = as_ruled(sealed, bundle, minutes_in(events[..at]))
-  past.round.postings[bundle].tally.is_of(ballots, past.dropped)
+  posting = past.round.postings.get(bundle) else return false
+  posting.tally.votes.size == poll.candidates.size and posting.tally.is_of(ballots, past.dropped)
 }
 
 // Whether a text with this bundle's SHA-256 has been read, and has its number of ballots and its
@@ -83,6 +89,6 @@ pub spec fn is_borne_out(poll: Election, events: [Event], bundle: Size) -> Bool 
     election.fingerprint(text) == poll.bundles[bundle].sha256
       and candidates == poll.candidates
       and found.ballots.size == poll.bundles[bundle].ballots
-      and every at in 0..events.size { is_true(events, at, bundle, found) }
+      and every at in 0..events.size { is_true(poll, events, at, bundle, found) }
   }
 }

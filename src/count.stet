@@ -88,13 +88,12 @@ pub type Count {
 
   // A claim that's recorded as lapsed can't be posted, and belongs to a round that was opened.
   claim every entry in @lapsed {
+    gone_out = @earlier.get(entry.ticket.attempt)?.dropped.size else @dropped.size
     entry.ticket.number <= @tickets_issued
       and entry.ticket.bundle < @slots.size
       and @slots[entry.ticket.bundle] != :claimed(entry.ticket)
       and entry.ticket.attempt <= @earlier.size
-      and 1
-        <= entry.ticket.round
-        <= (@earlier.get(entry.ticket.attempt)?.dropped.size else @dropped.size) + 1
+      and 1 <= entry.ticket.round <= gone_out + 1
   }
 
   // No claim vanishes: as many were issued as have lapsed, have been posted or are still held.

@@ -81,6 +81,32 @@ spec fn ballot_as_ruled(sealed: Papers, bundle: Size, minutes: [Minute], at: Int
   in_force(minutes, Place { bundle, line }) else ballot
 }
 
+// How a bundle's ballots read depends only on its own minutes.
+pub proof fn only_own_minutes_matter(bundle: Size, one: [Minute], other: [Minute]) {
+  claim if on_bundle(one, bundle) == on_bundle(other, bundle) {
+    every sealed: Papers {
+      as_ruled(sealed, bundle, one) == as_ruled(sealed, bundle, other)
+    }
+  }
+
+  others_are_ignored(bundle, one)
+  others_are_ignored(bundle, other)
+}
+
+proof fn others_are_ignored(bundle: Size, minutes: [Minute]) {
+  claim every place: Place {
+    if place.bundle == bundle {
+      in_force(minutes, place) == in_force(on_bundle(minutes, bundle), place)
+    }
+  }
+
+  if minutes.size > 0 { others_are_ignored(bundle, minutes[..minutes.size - 1]) }
+}
+
+spec fn on_bundle(minutes: [Minute], bundle: Size) -> [Minute] {
+  minutes.filter(minute => minute.place.bundle == bundle)
+}
+
 pub fn apply_all(minutes: [Minute], bundle: Size, take sealed: Papers) -> Papers {
   require sealed.numbers.size == sealed.ballots.size
   claim result.ballots == as_ruled(old sealed, bundle, minutes)

@@ -216,6 +216,7 @@ fn Teller.post(self, hold: Hold, counted: Tally) {
   ticket = hold.ticket
   after = @folder.update((edit now) => {
     check_same_count(now, hold)
+    proof minutes.only_own_minutes_matter(ticket.bundle, now.minutes, hold.state.minutes)
     now.post(ticket, counted)
     copy now
   }) catch Refusal(reason) {
