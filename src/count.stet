@@ -2,7 +2,7 @@
 // be proved.
 import json { Json }
 import ./election { Election, Name }
-import ./minutes { Minute, Place, Quotation, Stage, is_open }
+import ./minutes { Act, Minute, Place, Quotation, Stage, in_force, is_open }
 import ./reconcile { Posting, Round, covers, covers_all, only_moves_from, transfers }
 import ./tally { Ballot, Candidate, Tally, pile_of }
 import ./verdict { Verdict, ends_count, has_majority, is_last, stops_count }
@@ -121,6 +121,26 @@ pub type Count {
 
   // The past doesn't change, and a ticket that has been used or lost never becomes good again.
   claim every method { @continues(old self) }
+
+  // While a challenge is open, no round ends and nobody goes out.
+  claim every method {
+    if old @has_open_challenge() {
+      @rounds.size <= old @rounds.size and @dropped.size <= old @dropped.size
+    }
+  }
+
+  // Only a new reading undoes a round, so nothing else reopens a count that's decided.
+  claim every method except [rule, go_back] { @earlier == old @earlier }
+
+  // Counting and settling a tie change no ballot's reading, and close no challenge.
+  claim every method except [challenge, let_stand, rule, record] { @minutes == old @minutes }
+
+  // Work in hand never outlives a challenge or a ruling on its bundle.
+  claim every method {
+    every at, minute in @minutes {
+      at < old @minutes.size or @slots[minute.place.bundle] is :waiting
+    }
+  }
 
 // Whether a count could have had these rounds, and dropped these candidates after them.
 spec fn obeys_rules(rounds: [Round], dropped: [Candidate]) -> Bool {
@@ -292,11 +312,11 @@ spec fn Count.has_set_aside(self, was: Count, bundle: Int, teller: Name) -> Bool
   }
 }
 
-spec fn Count.rounds_of(self, attempt: Int) -> [Round] {
+pub spec fn Count.rounds_of(self, attempt: Int) -> [Round] {
   if @earlier.get(attempt) is some(past) { past.rounds } else { @rounds }
 }
 
-spec fn Count.dropped_in(self, attempt: Int) -> [Candidate] {
+pub spec fn Count.dropped_in(self, attempt: Int) -> [Candidate] {
   if @earlier.get(attempt) is some(past) { past.dropped } else { @dropped }
 }
 
@@ -434,6 +454,9 @@ pub fn Count.break_tie(edit self, loser: Candidate) -> Bool {
 // already challenged.
 pub fn Count.challenge(edit self, place: Place, quoted: Quotation, by: Name) -> Bool {
   require place.bundle < @slots.size
+  claim result == not old @is_challenged(place)
+  claim if result { @adds_only(old self, place, :challenged(by)) } else { self == old self }
+  claim @is_challenged(place)
 
   if @is_challenged(place) { return false }
   @record(Minute { place, quoted, act: :challenged(by), stage: @stage() })
@@ -443,6 +466,9 @@ pub fn Count.challenge(edit self, place: Place, quoted: Quotation, by: Name) -> 
 // Closes a challenge, and leaves the ballot as it reads. Returns false unless it's challenged.
 pub fn Count.let_stand(edit self, place: Place, quoted: Quotation) -> Bool {
   require place.bundle < @slots.size
+  claim result == old @is_challenged(place)
+  claim if result { @adds_only(old self, place, :stands) } else { self == old self }
+  claim not @is_challenged(place)
 
   if not @is_challenged(place) { return false }
   @record(Minute { place, quoted, act: :stands, stage: @stage() })
@@ -459,12 +485,49 @@ pub fn Count.rule(
   reading: Ballot,
 ) -> Bool {
   require place.bundle < @slots.size, ranks_candidates(reading, @election)
+  claim @adds(old self, place, :reads(reading)) and not @is_challenged(place)
+
+  // In every round that still stands, the ballot is in the pile where its new reading belongs.
+  spec former = in_force(old @minutes, place) else sealed
+  claim every at in 0..@rounds.size { share_pile(former, reading, @dropped[..at]) }
+
+  // The count only goes back to a round in which it wasn't, and every bundle is then counted
+  // afresh.
+  claim if result {
+    @rounds.size < old @rounds.size
+      and @rounds == (old @rounds)[..@rounds.size]
+      and @dropped == (old @dropped)[..@rounds.size]
+      and not share_pile(former, reading, @dropped)
+      and every slot in @slots { slot is :waiting }
+  } else {
+    @adds_only(old self, place, :reads(reading))
+  }
 
   minute = Minute { place, quoted, act: :reads(reading), stage: @stage() }
   changed = @first_difference(minutes.reading_of(@minutes, place) else sealed, reading)
   if changed is some(kept) { @go_back(kept) }
   @record(minute)
   changed is not none
+}
+
+// Whether this count has just one minute more than `was`, which is this one.
+spec fn Count.adds(self, was: Count, place: Place, act: Act) -> Bool {
+  @minutes.last() is some(added)
+    and @minutes == was.minutes + [added]
+    and added.place == place
+    and added.act == act
+}
+
+// The same, and the rounds and the other bundles are as they were.
+spec fn Count.adds_only(self, was: Count, place: Place, act: Act) -> Bool {
+  @adds(was, place, act)
+    and @rounds == was.rounds
+    and @dropped == was.dropped
+    and every bundle, slot in @slots { bundle == place.bundle or was.slots.get(bundle) == slot }
+}
+
+spec fn share_pile(one: Ballot, other: Ballot, dropped: [Candidate]) -> Bool {
+  pile_of(one, dropped) == pile_of(other, dropped)
 }
 
 // Returns the position of the first round that would have had these ballots in different piles.

@@ -17,8 +17,17 @@ pub type Event = round_ended(PastRound) | tie_broken(Candidate) | minuted(Minute
 data Dated { stage: Stage, event: Event }
 
 pub fn of(state: Count) -> List<Event> {
+  // No challenge or ruling is left out, and nor is any round that the result rests on.
+  claim every minute in state.minutes { result.has(:minuted(minute)) }
+  claim every at in 0..state.rounds.size {
+    any event in result { is_round(event, state.rounds, state.dropped, at) }
+  }
+
   var all = List<Dated>(), kept: Size = 0
   for number, attempt in state.earlier {
+    invariant kept == (state.earlier.get(number - 1)?.kept else 0)
+    invariant has_rounds(all, state.rounds_of(number), state.dropped_in(number), kept)
+
     add_rounds(edit all, number, attempt.rounds, attempt.dropped, kept)
     kept = attempt.kept
     stage = Stage { attempt: number + 1, rounds: kept, dropped: kept }
@@ -44,7 +53,13 @@ fn add_rounds(
   dropped: [Candidate],
   kept: Size,
 ) {
+  claim if has_rounds(old all, rounds, dropped, kept) {
+    has_rounds(all, rounds, dropped, rounds.size)
+  }
+
   for at in kept..rounds.size {
+    invariant if has_rounds(old all, rounds, dropped, kept) { has_rounds(all, rounds, dropped, at) }
+
     stage = Stage { attempt, rounds: at + 1, dropped: at }
     past = PastRound {
       attempt,
@@ -67,4 +82,18 @@ pub spec fn minutes_in(events: [Event]) -> [Minute] {
   last = events.last() else return []
   before = minutes_in(events[..events.size - 1])
   if last is :minuted(minute) { before + [minute] } else { before }
+}
+
+// Whether each of the first `size` rounds is there.
+spec fn has_rounds(all: [Dated], rounds: [Round], dropped: [Candidate], size: Int) -> Bool {
+  every at in 0..size {
+    any dated in all { is_round(dated.event, rounds, dropped, at) }
+  }
+}
+
+spec fn is_round(event: Event, rounds: [Round], dropped: [Candidate], at: Int) -> Bool {
+  event is :round_ended(past)
+    and rounds.get(at) == past.round
+    and past.dropped.size == at
+    and past.dropped.is_prefix_of(dropped)
 }

@@ -47,6 +47,10 @@ claim before sheet.write(state) {
 // Only the chair's command settles a tie.
 claim never uses Count.break_tie except [oversight.decide]
 
+// Only the chair's command changes how a ballot reads, or closes a challenge.
+claim never uses Count.rule except [oversight.rule]
+claim never uses Count.let_stand except [oversight.let_stand]
+
 // Whatever is saved continues the count that was read since the folder was locked, unless there was
 // none. So a stale copy can't undo another teller's work.
 claim before store.Locked.save(_, now) inside Store.create, Store.update, Store.claim_bundle {

@@ -2,6 +2,7 @@
 import ./count { Count }
 import ./election { Election, Name }
 import ./minutes { Place, Quotation }
+import ./notation { means, trimmed }
 import ./papers
 import ./problem { Problem }
 import ./store { Store }
@@ -88,6 +89,13 @@ pub fn decide(folder: Store, name: Str) -> Text {
 }
 
 pub fn challenge(folder: Store, bundle: Str, line: Int, by: Name) -> Text {
+  claim if succeeds {
+    Count.challenge returned true
+      and after Count.challenge(self: changed) returned true {
+        store.Locked.save(state: changed) returned _
+      }
+  }
+
   folder.update((edit state) => {
     paper = find_paper(folder, state, bundle, line)
     if not state.challenge(paper.place, paper.quoted, by) {
@@ -99,6 +107,13 @@ pub fn challenge(folder: Store, bundle: Str, line: Int, by: Name) -> Text {
 }
 
 pub fn let_stand(folder: Store, bundle: Str, line: Int) -> Text {
+  claim if succeeds {
+    Count.let_stand returned true
+      and after Count.let_stand(self: changed) returned true {
+        store.Locked.save(state: changed) returned _
+      }
+  }
+
   folder.update((edit state) => {
     paper = find_paper(folder, state, bundle, line)
     if not state.let_stand(paper.place, paper.quoted) {
@@ -110,6 +125,20 @@ pub fn let_stand(folder: Store, bundle: Str, line: Int) -> Text {
 }
 
 pub fn rule(folder: Store, bundle: Str, line: Int, ranking: Str) -> Text {
+  // It only rules on the ballot that was named, and gives it the reading that was typed.
+  claim before Count.rule(found, place, _, _, given) {
+    found.election.find_bundle(bundle) == place.bundle
+      and place.line == line
+      and means(trimmed(ranking), given, found.election.candidates)
+  }
+
+  claim if succeeds {
+    Count.rule returned _
+      and after Count.rule(self: changed) returned _ {
+        store.Locked.save(state: changed) returned _
+      }
+  }
+
   folder.update((edit state) => {
     paper = find_paper(folder, state, bundle, line)
     reading = read_ranking(state.election, ranking)
