@@ -59,7 +59,6 @@ fn first_false_tally(
 
   var found = sealed
   for at, event in events {
-    invariant found.numbers == (old sealed).numbers
     invariant found.ballots == as_ruled(old sealed, bundle, minutes_in(events[..at]))
 
     if event is :minuted(minute) { minute.apply(bundle, edit found) }

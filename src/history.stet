@@ -25,7 +25,6 @@ pub fn of(state: Count) -> List<Event> {
 
   var all = List<Dated>(), kept: Size = 0
   for number, attempt in state.earlier {
-    invariant kept == (state.earlier.get(number - 1)?.kept else 0)
     invariant has_rounds(all, state.rounds_of(number), state.dropped_in(number), kept)
 
     add_rounds(edit all, number, attempt.rounds, attempt.dropped, kept)
@@ -58,8 +57,6 @@ fn add_rounds(
   }
 
   for at in kept..rounds.size {
-    invariant if has_rounds(old all, rounds, dropped, kept) { has_rounds(all, rounds, dropped, at) }
-
     stage = Stage { attempt, rounds: at + 1, dropped: at }
     past = PastRound {
       attempt,

@@ -134,6 +134,8 @@ pub fn Store.claim_bundle(self, joined: Election, choose: fn(edit Count) -> Tick
   locked = @lock()
   was = @load_locked(locked)
   if was.election != joined { fail different_count }
+
+  // Each change below continues the last, so what's saved continues what was read.
   var state = copy was
   for abandoned in locked.abandoned_tickets(was) {
     invariant state.continues(was)
