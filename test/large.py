@@ -1,6 +1,7 @@
 #!/usr/bin/env python3
-"""Counts a large election with eight tellers, who are killed and replaced as they work, and compares
-every round with a plain count. Its arguments, if any, are the numbers of ballots and bundles."""
+"""Counts a large election with eight tellers, who are killed and replaced as they work, while
+ballots are challenged and ruled on. It compares every round that stands with a plain count. Its
+arguments, if any, are the numbers of ballots and bundles."""
 import collections
 import json
 import os
@@ -12,16 +13,26 @@ import time
 PROGRAM = os.environ["PROGRAM"]
 CAST, BUNDLES = map(int, sys.argv[1:] or [100_000, 40])
 NAMES = [f"Candidate {letter}" for letter in "ABCDEFGHIJ"]
+UPSETS = 20
 rng = random.Random(1)
 
-# A ballot with no choices is a blank paper.
-ballots = [rng.sample(NAMES, rng.randint(0, len(NAMES))) for _ in range(CAST)]
+
+def draw_ballot():
+    """A ballot with no choices is a blank paper."""
+    return rng.sample(NAMES, rng.randint(0, len(NAMES)))
+
+
+def written(ballot):
+    return " > ".join(ballot) or "-"
+
+
+ballots = [draw_ballot() for _ in range(CAST)]
 files = [f"bundle-{at}" for at in range(BUNDLES)]
 for at, file in enumerate(files):
     with open(file, "w") as out:
-        out.writelines((" > ".join(ballot) or "-") + "\n" for ballot in ballots[at::BUNDLES])
+        out.writelines(written(ballot) + "\n" for ballot in ballots[at::BUNDLES])
 with open("answers", "w") as out:
-    out.write("y\n" * BUNDLES * len(NAMES))
+    out.write("y\n" * BUNDLES * len(NAMES) * (UPSETS + 1))
 
 
 def run(*arguments):
@@ -34,15 +45,23 @@ def join(number):
         return subprocess.Popen(command, stdin=answers, stdout=subprocess.DEVNULL)
 
 
+def overrule(at):
+    place = ["count", files[at % BUNDLES], str(at // BUNDLES + 1)]
+    assert f'"{written(ballots[at])}"' in run("challenge", *place, "--as", "Lee")
+    ballots[at] = draw_ballot()
+    run("rule", *place, "--reads", written(ballots[at]))
+
+
 began = time.monotonic()
 run("open", "count", f"--cast={CAST}", *[f"--candidate={name}" for name in NAMES], *files)
 tellers = [join(number) for number in range(8)]
 try:
-    for number in range(8, 28):
+    for number in range(8, 8 + UPSETS):
         time.sleep(0.02)
         victim = tellers.pop(rng.randrange(len(tellers)))
         victim.kill()
         victim.wait()
+        overrule(rng.randrange(CAST))
         tellers.append(join(number))
     while any(teller.poll() is None for teller in tellers):
         assert time.monotonic() - began < 300, "the count has stalled"

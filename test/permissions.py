@@ -53,6 +53,8 @@ def check_count(folder, group, opening_umask, later_umask):
         "claim": lambda: tell_until(later_umask, folder, "", "bundle all"),
         "reassign": lambda: run(later_umask, "reassign", folder, "all"),
         "post": lambda: tell_until(later_umask, folder, "y\n", "are tied"),
+        "challenge": lambda: run(later_umask, "challenge", folder, "all", "1", "--as", "Lee"),
+        "rule": lambda: run(later_umask, "rule", folder, "all", "1", "--reads", "Ann > Bo"),
         "decide": lambda: run(later_umask, "decide", folder, "--drop", "Bo"),
         "finish": lambda: run(later_umask, "tell", folder, "--as", "Sam", answers="y\n"),
     }
