@@ -142,6 +142,8 @@ pub fn rule(folder: Store, bundle: Str, line: Int, ranking: Str) -> Text {
   folder.update((edit state) => {
     paper = find_paper(folder, state, bundle, line)
     reading = read_ranking(state.election, ranking)
+
+    // allow(slow-guard): it only loops over one ballot's choices.
     went_back = state.rule(paper.place, paper.quoted, paper.sealed, reading)
     last_minute(state) + if went_back { wording.going_back(state.round_number()) } else { "" }
   })
