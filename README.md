@@ -17,7 +17,7 @@ Each teller then joins from their own terminal, and answers yes, no or quit to e
 
     tellers tell chair --as Pat
 
-Observers can print the sheet at any time. It has every round that's over:
+Observers can print the sheet at any time. It has every round that's over, and every challenge and ruling:
 
     tellers sheet chair
 
@@ -43,6 +43,9 @@ Here it ends with:
 | You want to see who has each bundle | `tellers status chair` |
 | A teller has walked away from the prompt | `tellers reassign chair east` |
 | The chair of the meeting has ruled on a tie | `tellers decide chair --drop Cy` |
+| You doubt how a ballot was typed | `tellers challenge chair east 4 --as Pat` |
+| The chair rules that it says something else | `tellers rule chair east 4 --reads 'Cy > Ann'` |
+| The chair rejects the challenge | `tellers rule chair east 4 --stands` |
 | A teller's process has died | Nothing. Their bundle goes to the next teller who is free |
 
 A command exits with 1 if it's refused or fails, and with 2 for a mistake on its command line. NOTES.md has the finer rules.
@@ -56,10 +59,22 @@ Tellers with different logins all need to be able to write the folder and its fi
 
 The 2 in that mode gives new files the folder's group, and not your own. Later commands keep each file's mode and group, whatever the umask of whoever runs them.
 
-## What a sheet vouches for
-Before it prints anything, `sheet` checks each sealed bundle, and recounts it for every round that's over. It refuses if a bundle is missing, unreadable or altered, or hasn't its recorded number of ballots, or if a saved tally differs from the recount. So observers have to be able to read the ballots in sealed/, which name no voter. `sheet` writes nothing and waits for nobody. The other commands don't recount, so the winner that `status` or `tell` names comes from count.json alone.
+## Challenges and rulings
+A ballot is known by its bundle and its line, counting from 1 and including comments and empty lines. Anyone may challenge one, even during a tie or once the count is over. Until the chair rules on it, nobody can claim its bundle and no tie can be decided. `status` ends with the open challenges.
 
-A forger who rewrites the bundles too is only caught by an earlier sheet's SHA-256s. The recount also takes count.json's word for the candidates, the list of bundles, the chair's rulings and the tellers' names. A forger who changes those, and puts in the tallies that follow, is likewise only caught by an earlier sheet. So print one as the count opens and after each ruling, and keep them. Every later sheet has to begin with just the same text.
+`--reads` needs no challenge, and takes a valid ballot line, or `-` for a blank paper. The sealed bundle never changes, but tallies follow the ballot's latest reading. If that puts it in another pile in a round that's over, the count goes back to the earliest such round, which opens afresh for every bundle:
+
+    The chair rules that east line 4, "Cy > Bo", reads "Cy > Ann".
+    The count goes back to round 2.
+
+That round and the later ones are set aside, with their eliminations, tie rulings and any winner. They stay on the sheet, and their replacements follow. If the count was over, its tellers have exited and need to join again.
+
+Each challenge or ruling also sets aside its bundle's claim or posted tally in the open round, so that it's counted again. After any ruling, tellers are again offered the bundles that they said no to.
+
+## What a sheet vouches for
+Before it prints anything, `sheet` checks each sealed bundle, and recounts it for every round that it shows, by the readings in force when that round ended. It refuses if a bundle is missing, unreadable or altered, or hasn't its recorded number of ballots, or if a saved tally differs from the recount. So observers have to be able to read the ballots in sealed/, which name no voter. `sheet` writes nothing and waits for nobody. The other commands don't recount, so the winner that `status` or `tell` names comes from count.json alone.
+
+A forger who rewrites the bundles too is only caught by an earlier sheet's SHA-256s. The recount also takes count.json's word for the candidates, the list of bundles, the challenges and rulings, with what they quote, and the tellers' names. A forger who changes those, and puts in the tallies that follow, is likewise only caught by an earlier sheet. So print one as the count opens and after each ruling, and keep them. Every later sheet has to begin with just the same text.
 
 ## How the processes cooperate
 The whole state is in count.json, which is changed under a lock on the folder, and replaced by a synced rename. A claim is a numbered ticket there. Its teller also locks that byte of claims.lock, which the kernel releases however the process ends, so no claim depends on a timeout. Tellers who are waiting sleep on inotify.
@@ -67,7 +82,7 @@ The whole state is in count.json, which is changed under a lock on the folder, a
 `open` gives each count a random id, and a teller compares it with the one that they joined before each change. Files are written through the handle of the folder that was locked, so nothing lands in another folder that has just taken its name.
 
 ## What's proved
-These hold for the rules in src/count.stet and the modules that it uses:
+These hold for the rules in src/count.stet and the modules that it uses. Who is eliminated or elected goes by the rounds that haven't been set aside.
 - In every round, the candidates' votes plus the exhausted and invalid ballots equal the ballots cast, and each total is the sum of what was posted for the bundles.
 - Nobody is eliminated or elected except by a round that has every bundle in it. A round ends just when its last bundle is posted, and that bundle's teller is recorded as having reconciled it.
 - A result from an earlier round or a reassigned claim is refused and changes nothing. A claim that has been used or lost never becomes good again.
@@ -75,6 +90,9 @@ These hold for the rules in src/count.stet and the modules that it uses:
 - Whoever is eliminated was in last place, and ending a round eliminates nobody if last place is shared. The winner has more than half of the votes in play, and hasn't been eliminated.
 - The count never goes on after a round with a majority, or with no votes. Whoever has had a majority is the winner, and it only ends without one if there are no votes. At a tie, the chair may drop any of those in last place, and nobody else.
 - A claim that's put back is recorded with its teller, round, bundle and reason, and can't be posted afterwards. As many claims were issued as have lapsed, have been posted or are still held.
+- While a challenge is open, no round ends, nobody is eliminated, and its bundle is neither claimed nor posted. A ballot can be challenged just when it has no open challenge, and ruled to stand just when it has one.
+- After a challenge or a ruling, its bundle has no claim or tally in the open round. What it had is recorded, and a claim that was set aside can't be posted.
+- A new reading sends the count back just when it moves the ballot to another pile in a round that's over, and then to the earliest such round, with every bundle waiting. Otherwise the rounds and the other bundles are left alone. Nothing else undoes a round. Looking up the sealed ballot that the reading is compared with is only tested.
 - A bundle's true tally passes the check that it adds up, if its last tally was true and it has the number of ballots that was recorded.
 
 For reading a bundle, whose meaning is set out in src/notation.stet:
@@ -85,28 +103,32 @@ For reading a bundle, whose meaning is set out in src/notation.stet:
 These take Stet's unicode library on trust for what a space is, and for when two names are the same.
 
 For the commands:
-- A tally that's counted was made from a text with its own bundle's SHA-256, for that count's candidates in their order, and for those who are standing in that round.
+- A tally that's counted was made from a text with its own bundle's SHA-256, for that count's candidates in their order, and for those who are standing in that round. Each ballot in it counts by its latest ruled reading, or else as it was sealed.
 - A tally is posted only after the prompt for that same tally has read an answer that was understood as yes.
 - A teller's no is recorded as a dispute, their quit as leaving, and `reassign` as a reassignment, unless the claim was already lost. That record, or a posted tally, is saved before the command goes on.
 - A teller only takes over a claim whose lock the kernel has reported free, and it's recorded as left.
 - A teller only saves a count with the id, candidates and bundles that they found on joining. `open` makes each id from 16 fresh random bytes.
 - Only `decide` breaks a tie, and only against the candidate that it finds for the name given. If it succeeds, the ruling has been saved.
+- Only `rule` changes a reading or closes a challenge. `--reads` gives the ranking that was typed to the line that was named. If `challenge` or `rule` succeeds, its record has been saved.
+- The list of events that a sheet is written from has every challenge, every ruling on a ballot and every round that stands.
 - `open` only writes a file that it found to be missing, or to have the same bytes already.
 - `sheet` writes no file.
-- Each change to a count is saved with all that was read after the folder was locked: its rounds, eliminations, posted tallies and lapsed claims.
+- Each change to a count is saved with all that was read after the folder was locked: its rounds, eliminations, challenges, rulings and lapsed claims. A tally that was posted in the open round is kept, or else recorded as set aside.
 
 These are about one process. That the lock keeps other processes out until the save is only tested. Nothing proves that a command finishes, or never panics.
 
 ## What's checked as it runs
-Each time count.json is read, it's refused unless its totals add up, its eliminations were of last-placed candidates and came before the count was decided, its claims add up to the number issued, and no lapsed claim is still held. Each time a bundle is read, it's refused unless it has the SHA-256 that it was sealed with. Before a teller posts, they check that the folder still has the same election, with the same candidates eliminated. The proof about a counted tally rests on those last two checks.
+Each time count.json is read, it's refused unless its totals add up, its eliminations were of last-placed candidates and came before the count was decided, its claims add up to the number issued, no lapsed claim is still held, and no challenged bundle is claimed or posted. Rounds that were set aside are checked too. Each time a bundle is read, it's refused unless it has the SHA-256 that it was sealed with. Before a teller posts, they check that the folder still has the same election, with the same candidates eliminated and the same rulings on their bundle. The proof about a counted tally rests on those last two checks.
 
-Each time a sheet is printed, its tallies are compared with a recount. It's proved that no sheet is made unless each of them is what a text with that bundle's SHA-256 gives, for those standing in that round, and that the comparison never calls a true tally false.
+Each time a sheet is printed, its tallies are compared with a recount. It's proved that no sheet is made unless each of them is what a text with that bundle's SHA-256 gives, by the rulings that come before that round in the sheet's list of events, for those standing in that round, and that the comparison never calls a true tally false.
 
 ## What's only tested
 - Which words mean yes, no and quit, finding a candidate or a bundle by its name, and which reason is given for an invalid ballot.
 - That `open` records the size and SHA-256 of the files that it was given.
 - Which bundles are pointed out as copies, and that `open` refuses a candidate who is named after a row of the sheet.
 - The text of the prompt, `status` and the sheet, including that each lapsed claim is listed under its own round. The sheet's rounds are compared with following each paper by hand, in random elections.
+- That the sheet has everything in the order that it happened, keeps the rounds that were set aside, and begins with the whole of every earlier one. It's compared with a clerk's record, under random challenges, rulings and answers.
+- How a ballot is quoted, the prompt's invalid lines after a ruling, and when a teller is again offered a bundle that they said no to.
 - Which fault `sheet` reports when there are several, and that it waits for nobody.
 - That what was typed before a tally appeared can't confirm it. That's tried at a real terminal.
 - That a count runs to its end with the right result. It's compared with a count by hand, under random orders of claims, posts and reassignments.
@@ -114,4 +136,4 @@ Each time a sheet is printed, its tallies are compared with a recount. It's prov
 - That a save goes to the folder that was read, and what a teller says when their count is removed or replaced. The folder is swapped before each of a teller's file operations in turn.
 - The mode and group of every file, after each kind of change and under several umasks. All the tests run under one login, so none has a second user open the files.
 
-Eight tellers who answered at once counted a million ballots in 100 bundles, with ten candidates, in about 3 seconds. Each change rewrites count.json, so the time grows with the square of the number of bundles: 500 took 13 seconds. `sheet` recounts that million in about half a second.
+Eight tellers who answered at once counted a million ballots in 100 bundles, with ten candidates, in about 3 seconds. Each change rewrites count.json, so the time grows with the square of the number of bundles: 500 took 13 seconds. `sheet` recounts that million in about half a second, and `challenge` or `rule` takes a tenth of a second if they're all in one bundle. Each time the count goes back, count.json keeps a copy of the rounds that it had.
