@@ -1,7 +1,7 @@
 # Notes
 
 ## Open questions about the spec
-None.
+Should `undecide` reopen a count that has a winner? Its ticket says "however many rounds have been counted since", but doesn't mention a winner or rule 9, which forbids it. So rule 9 is kept, and `undecide` is refused once the count is over. Allowing it would mend a slip that's noticed late, but would also let the chair change a tie ruling after seeing who won.
 
 ## Rules that must always hold
 1. In every round, the candidates' votes plus the exhausted and invalid ballots equal the ballots cast.
@@ -20,6 +20,8 @@ None.
 14. My ballot counts as it was sealed, unless a ruling on the sheet says otherwise.
 15. No round ends while a challenge is open, and nothing set aside is ever counted.
 16. Each sheet begins with the whole of every earlier one.
+17. Nothing counted under a tie ruling that was taken back goes toward the result.
+18. The sheet shows every tie ruling, and every taking back, in the order that they happened.
 
 ## Other rules
 - The count ends as soon as one candidate has more than half of the votes still in play, which leaves out exhausted and invalid ballots. If no ballot is valid, nobody is elected.
@@ -32,12 +34,12 @@ None.
 - `open` refuses a folder that already has a count, or in which it would overwrite a different file: a sealed/NAME that isn't that bundle, or a claims.lock that isn't empty.
 - Each `open` makes a different count, even from the same input. A teller whose count has been replaced or removed exits with 1, and says which: at once if they were waiting, or else when they answer, whatever the answer is.
 - A copy of a count's folder is the same count. So are two counts of the same input that were both opened before counts had ids. Stop the tellers before you put one in the other's place.
-- An earlier version can't read a count once this one has saved it.
+- An earlier version may refuse a count once this one has saved it.
 - count.json and claims.lock can't be symbolic links, and `open` follows none inside the folder. The folder itself may be one.
 - If a sealed copy has been altered, a teller who claims it stops with an error, and is recorded as having left. Each teller who is free then does the same, so the count stands still until the copy is restored.
 - `sheet` reports the first bundle that isn't as it was sealed. If they all are, it reports the first round on the sheet with a false tally, even one that was set aside, and the first such bundle in it. It doesn't check the tallies of the open round, which it doesn't show.
 - One candidate is eliminated each round, even if several have no votes.
-- A teller who answers no isn't offered that bundle again in that round, unless they leave and rejoin, or the chair then rules on any ballot. Another teller's yes is enough to post it, unless one of its ballots is challenged.
+- A teller who answers no isn't offered that bundle again in that round, unless they leave and rejoin, or the chair then rules on any ballot or takes back a tie ruling. Another teller's yes is enough to post it, unless one of its ballots is challenged.
 - A no doesn't keep a teller from a bundle if, since that tally was shown, the bundle has had a challenge or a ruling, or the count has gone back.
 - The sheet lists each claim that was disputed, left, reassigned or set aside, once its round is over or abandoned, and `status` lists those of the open round.
 - The end of a teller's input counts as quit. If it comes during a wait, as a Ctrl-D may, they leave at the next tally.
@@ -52,3 +54,6 @@ None.
 - Every challenge or ruling sets aside its bundle's claim or posted tally in the open round, even if it changes no reading. Going back does so for every bundle, in the order that they were sealed.
 - A late yes to a claim that was set aside is told so, however far the count has got since.
 - While a challenge is open, `decide` says so before it looks at the name or for a tie.
+- `undecide` takes back the latest tie ruling that stands, even while a challenge is open, and leaves the count at that tie. The tied round stands, as do readings and challenges. Later rounds, and the open round's claims and tallies, are set aside.
+- If no tie ruling stands, `undecide` says "no tie ruling to take back", even if the count is over. If one stands in a count that's over, it says "the count is over, so its tie rulings can't be taken back". Both exit with 1, and change nothing.
+- A tie ruling still stands if a ruling on a ballot only sends the count back to a round after the tied one. It can then be taken back, even if the count had been over.
