@@ -27,9 +27,14 @@ const unnumbered = 0
 
 pub data LapsedClaim { ticket: Ticket, reason: Lapse }
 
-// A count's rounds and eliminations as they were when a ruling sent it back. The first `kept` of
-// each still stood, and the rest were set aside.
-pub data Attempt { rounds: List<Round>, dropped: List<Candidate>, kept: Size }
+// A count's rounds and eliminations as they were when the chair sent it back. The first `kept` of
+// each still stood, and so did the next round if it only went back to that round's tie. The rest
+// were set aside.
+pub data Attempt { rounds: List<Round>, dropped: List<Candidate>, kept: Size, to_tie: Bool = false }
+
+pub fn Attempt.rounds_kept(self) -> Size {
+  if @to_tie { @kept + 1 } else { @kept }
+}
 
 // `rounds` has the rounds that are over, and `dropped` has who went out after each. The last of
 // them has nobody if it decided the count, or ended in a tie. Otherwise the next round is open.
@@ -59,6 +64,7 @@ pub type Count {
   claim every attempt in @earlier {
     obeys_rules(attempt.rounds, attempt.dropped)
       and attempt.kept < attempt.rounds.size
+      and (not attempt.to_tie or is_tie_ruling(attempt.rounds, attempt.dropped, attempt.kept))
       and every round in attempt.rounds {
         covers_all(round.postings, @election) and round.totals.total() == @election.cast
       }
@@ -101,7 +107,7 @@ pub type Count {
     == @lapsed.size
       + @rounds.size * @slots.size
       + @slots.count(slot => slot is not :waiting)
-      + @earlier.sum(attempt => attempt.rounds.size - attempt.kept) * @slots.size
+      + @earlier.sum(attempt => attempt.rounds.size - attempt.rounds_kept()) * @slots.size
 
   // A round doesn't stay open once its last bundle is in, and no bundle is out between rounds.
   claim any slot in @slots { slot is not :posted(_) }
@@ -129,8 +135,13 @@ pub type Count {
     }
   }
 
-  // Only a new reading undoes a round, so nothing else reopens a count that's decided.
-  claim every method except [rule, go_back] { @earlier == old @earlier }
+  // Only a new reading, or taking back a tie ruling, undoes a round or an elimination.
+  claim every method except [rule, take_back, go_back] { @earlier == old @earlier }
+
+  // Only a new reading reopens a count that's decided.
+  claim every method except [rule, go_back] {
+    if old @is_over() { @rounds == old @rounds and @dropped == old @dropped }
+  }
 
   // Counting and settling a tie change no ballot's reading, and close no challenge.
   claim every method except [challenge, let_stand, rule, record] { @minutes == old @minutes }
@@ -159,10 +170,17 @@ spec fn obeys_rules(rounds: [Round], dropped: [Candidate]) -> Bool {
     and (rounds.size == dropped.size or stops_count(rounds[dropped.size].totals.votes, dropped))
 }
 
+// Whether the elimination at this position was the chair's choice, since another was last too.
+pub spec fn is_tie_ruling(rounds: [Round], dropped: [Candidate], at: Int) -> Bool {
+  (some(round), some(loser)) = (rounds.get(at), dropped.get(at)) else return false
+  votes = round.totals.votes
+  any other in 0..votes.size { other != loser and is_last(other, votes, dropped[..at]) }
+}
+
 spec fn Attempt.leads_to(self, rounds: [Round], dropped: [Candidate]) -> Bool {
-  @kept <= dropped.size and every at in 0..@kept {
-    rounds.get(at) == @rounds.get(at) and dropped.get(at) == @dropped.get(at)
-  }
+  @kept <= dropped.size
+    and (every at in 0..@rounds_kept() { rounds.get(at) == @rounds.get(at) })
+    and every at in 0..@kept { dropped.get(at) == @dropped.get(at) }
 }
 
 fn ranks_candidates(ballot: Ballot, election: Election) -> Bool {
@@ -450,6 +468,27 @@ pub fn Count.break_tie(edit self, loser: Candidate) -> Bool {
   true
 }
 
+pub table TakeBackRefusal | message: Str {
+  no_ruling               | "no tie ruling to take back"
+  count_over              | "the count is over, so its tie rulings can't be taken back"
+}
+
+// Takes back the latest tie ruling that stands, which leaves the count at that tie.
+pub fn Count.take_back(edit self) {
+  tie = @latest_tie_ruling() else fail TakeBackRefusal.no_ruling
+  if @is_over() { fail TakeBackRefusal.count_over }
+  @go_back(tie, to_tie: true)
+}
+
+// Returns its position in `dropped`.
+fn Count.latest_tie_ruling(self) -> Size? {
+  for at in reverse 0..@dropped.size {
+    if Verdict.of(@rounds[at].totals.votes, @dropped[..at]) is :tied(_) { return at }
+  }
+
+  none
+}
+
 // Keeps a ballot's bundle from being counted until the chair rules. Returns false if the ballot is
 // already challenged.
 pub fn Count.challenge(edit self, place: Place, quoted: Quotation, by: Name) -> Bool {
@@ -505,7 +544,7 @@ pub fn Count.rule(
 
   minute = Minute { place, quoted, act: :reads(reading), stage: @stage() }
   changed = @first_difference(minutes.reading_of(@minutes, place) else sealed, reading)
-  if changed is some(kept) { @go_back(kept) }
+  if changed is some(kept) { @go_back(kept, to_tie: false) }
   @record(minute)
   changed is not none
 }
@@ -539,14 +578,17 @@ fn Count.first_difference(self, one: Ballot, other: Ballot) -> Size? {
   none
 }
 
-// Sets aside all the work in hand, and every round but the first `kept`.
-fn Count.go_back(edit self, kept: Size) {
+// Sets aside all the work in hand, and goes back to the start of the round after the first `kept`,
+// or else to the tie that it ended in.
+fn Count.go_back(edit self, kept: Size, to_tie: Bool) {
   require kept < @rounds.size
+  proved require not to_tie or is_tie_ruling(@rounds, @dropped, kept)
 
   for bundle in 0..@slots.size { @set_aside(bundle) }
-  @earlier.push(Attempt { rounds: @rounds, dropped: @dropped, kept })
-  @rounds.truncate(kept)
+  attempt = Attempt { rounds: @rounds, dropped: @dropped, kept, to_tie }
+  @rounds.truncate(attempt.rounds_kept())
   @dropped.truncate(kept)
+  @earlier.push(attempt)
 }
 
 fn Count.stage(self) -> Stage {

@@ -266,3 +266,53 @@ test "going back sets aside every bundle's work in order, and none of it is coun
   expect count.ticket_for(0, "Sam").round == late.round
   expect count.post(late, Tally { votes: [4, 1, 0] }) fails :set_aside
 }
+
+test "taking back a tie ruling keeps the tied round, and counts nothing from after it" {
+  var count = new_count()
+  expect count.take_back() fails :no_ruling
+  count.post_votes(0, [2, 1, 2])
+  count.post_votes(1, [2, 2, 1])
+  tied = copy count.rounds
+  expect count.break_tie(1)
+  count.post_votes(1, [2, 0, 3])
+  late = count.ticket_for(0, "Sam")
+
+  count.take_back()
+  expect count.rounds == tied and count.verdict() == :tied([1, 2])
+  expect count.lapsed.map(entry => entry.ticket.teller) == ["Sam", "Pat"]
+  expect count.take_back() fails :no_ruling
+
+  expect count.break_tie(each(1, 2)) and count.slots == [:waiting, :waiting]
+  expect count.ticket_for(0, "Sam").round == late.round
+  expect count.post(late, Tally { votes: [2, 0, 3] }) fails :set_aside
+}
+
+test "a decided count's tie ruling can only be taken back once a new reading has reopened it" {
+  var count = decided_count()
+  expect count.take_back() fails :count_over
+  expect count == decided_count()
+  expect count.rule(first_ballot, "Cy > Ann", :ranked([2, 0]), :ranked([2, 1]))
+  count.take_back()
+  expect count.verdict() == :tied([1, 2])
+}
+
+test "a tie ruling that was set aside can't be taken back" {
+  var count = decided_count()
+  expect count.rule(first_ballot, "Cy > Ann", :ranked([2, 0]), :ranked([1]))
+  expect count.take_back() fails :no_ruling
+  count.post_votes(0, [2, 1, 2])
+  count.post_votes(1, [2, 3, 0])
+  expect count.dropped == [2]
+  expect count.take_back() fails :no_ruling
+}
+
+// An earlier version saved this, once the chair had dropped Bo at a tie in round 1, and a new
+// reading had sent the count back to round 2.
+const gone_back: Str = embed "golden/gone-back.json"
+
+test "a count that an earlier version sent back still has its tie ruling to take back" {
+  var count = json.decode_saved<Count>(gone_back)
+  expect count.earlier[0].rounds_kept() == 1 and count.dropped == [1]
+  count.take_back()
+  expect count.verdict() == :tied([1, 2]) and json.decode_saved<Count>(json.encode(count)) == count
+}
