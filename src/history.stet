@@ -23,17 +23,16 @@ pub fn of(state: Count) -> List<Event> {
     any event in result { is_round(event, state.rounds, state.dropped, at) }
   }
 
-  var all = List<Dated>(), kept: Size = 0
+  var all = List<Dated>(), start = Stage { attempt: 0, rounds: 0, dropped: 0 }
   for number, attempt in state.earlier {
-    invariant has_rounds(all, state.rounds_of(number), state.dropped_in(number), kept)
+    invariant has_rounds(all, state.rounds_of(number), state.dropped_in(number), start.rounds)
 
-    add_rounds(edit all, number, attempt.rounds, attempt.dropped, kept)
-    kept = attempt.kept
-    stage = Stage { attempt: number + 1, rounds: kept, dropped: kept }
-    all.push(Dated { stage, event: :went_back(number) })
+    add_rounds(edit all, start, attempt.rounds, attempt.dropped)
+    start = Stage { attempt: number + 1, rounds: attempt.rounds_kept(), dropped: attempt.kept }
+    all.push(Dated { stage: start, event: :went_back(number) })
   }
 
-  add_rounds(edit all, state.earlier.size, state.rounds, state.dropped, kept)
+  add_rounds(edit all, start, state.rounds, state.dropped)
 
   // The sort is stable, so minutes keep their order, and follow whatever began their stage.
   for minute in state.minutes {
@@ -44,19 +43,14 @@ pub fn of(state: Count) -> List<Event> {
   all.map(dated => dated.event)
 }
 
-// Adds an attempt's rounds and tie rulings, apart from the first `kept`, which an earlier one had.
-fn add_rounds(
-  edit all: List<Dated>,
-  attempt: Size,
-  rounds: [Round],
-  dropped: [Candidate],
-  kept: Size,
-) {
-  claim if has_rounds(old all, rounds, dropped, kept) {
+// Adds an attempt's rounds and tie rulings, apart from those that it started with.
+fn add_rounds(edit all: List<Dated>, start: Stage, rounds: [Round], dropped: [Candidate]) {
+  claim if has_rounds(old all, rounds, dropped, start.rounds) {
     has_rounds(all, rounds, dropped, rounds.size)
   }
 
-  for at in kept..rounds.size {
+  attempt = start.attempt
+  for at in start.dropped..rounds.size {
     stage = Stage { attempt, rounds: at + 1, dropped: at }
     past = PastRound {
       attempt,
@@ -65,7 +59,7 @@ fn add_rounds(
       dropped: dropped[..at],
     }
 
-    all.push(Dated { stage, event: :round_ended(past) })
+    if at >= start.rounds { all.push(Dated { stage, event: :round_ended(past) }) }
 
     loser = dropped.get(at) else continue
     if Verdict.of(rounds[at].totals.votes, dropped[..at]) is :tied(_) {

@@ -79,6 +79,7 @@ type Command =
   | status(folder: cli.File)  // show who has each bundle
   | reassign(folder: cli.File, bundle: Text)  // take a bundle back from its teller
   | decide(folder: cli.File, Decide)  // give the chair's ruling on a tie
+  | undecide(folder: cli.File)  // take back the latest ruling on a tie
   | challenge(folder: cli.File, bundle: Text, line: Int, Tell)  // refer a ballot to the chair
   | rule(folder: cli.File, bundle: Text, line: Int, Rule)  // rule on a ballot, as the chair
   | sheet(folder: cli.File)  // print the observers' sheet
@@ -158,6 +159,7 @@ fn run(command: Command) {
       io.write_stdout(oversight.reassign(Store.new(folder.path()), bundle))
     :decide(folder, ruling) =>
       io.write_stdout(oversight.decide(Store.new(folder.path()), ruling.loser))
+    :undecide(folder) => io.write_stdout(oversight.undecide(Store.new(folder.path())))
     :challenge(folder, bundle, line, options) =>
       io.write_stdout(oversight.challenge(Store.new(folder.path()), bundle, line, options.name))
     :rule(folder, bundle, line, Rule { reads: some(ranking), .. }) =>

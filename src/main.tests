@@ -464,6 +464,7 @@ fn expect_edit_is_refused(from: Str, to: Str) {
     "tell count --as Lee",
     "reassign count east",
     "decide count --drop Bo",
+    "undecide count",
   ] {
     shown = run_command(command)
     expect shown.exit_code == 1 and shown.stderr.starts_with("tellers: count/count.json is damaged")
@@ -1719,5 +1720,221 @@ test "whatever is challenged and ruled, the count and its sheet agree with a cle
       expect state.dropped.map(loser => runners[loser]) == clerk.out
       if state.rounds.last() is some(round) { expect round.totals.votes == clerk.votes() }
     }
+  })
+}
+
+// An earlier version saved these: one in round 2 after the chair dropped Bo, and one in round 4
+// with two tie rulings and an open challenge.
+const wrong_ruling: Str = embed "golden/wrong-ruling.json"
+const two_rulings: Str = embed "golden/two-rulings.json"
+
+const no_ruling = "no tie ruling to take back"
+
+fn with_wrong_ruling(scene: fn()) {
+  with_bundles(() => {
+    write_file("count/count.json", wrong_ruling)
+    write_file("count/claims.lock", "")
+    write_file("count/sealed/east", "Ann > Bo\nAnn\nBo > Cy\nCy > Bo\nCy > Bo > Ann\n-\n")
+    write_file("count/sealed/west", "Ann > Cy\nAnn\nAnn\nBo\nBo > Ann\nCy > Bo\n")
+    scene()
+  })
+}
+
+test "the chair takes back a tie ruling, and drops the other candidate" with scenarios {
+  with_wrong_ruling(() => {
+    expect output_of("undecide count") == """
+      The chair takes back the ruling that eliminated Bo.
+      Bo and Cy are tied for last place. The chair of the meeting decides.
+
+      """
+
+    expect_refused("undecide count", no_ruling)
+    expect output_of("decide count --drop Cy") == "Cy is eliminated. Round 2 is open.\n"
+    expect tell("Sam", "yes yes").stdout == """
+
+      Round 2, bundle east: 6 ballots
+        Ann          2
+        Bo           3
+        (exhausted)  0
+        (invalid)    1
+      Post this tally? (yes, no or quit) Posted.
+
+      Round 2, bundle west: 6 ballots
+        Ann          3
+        Bo           3
+        (exhausted)  0
+        (invalid)    0
+      Post this tally? (yes, no or quit) Posted.
+      That was the last bundle of round 2. Its totals account for the 12 ballots cast.
+      Bo is elected.
+
+      """
+
+    expect output_of("sheet count") == """
+      Candidates: Ann, Bo, Cy
+      Ballots cast: 12
+
+        Bundle  Ballots  SHA-256
+        east          6  ea3146d56721a177632d778d4e8d55854f368a4d6e127d9d2b6eff6191d981f9
+        west          6  5514455e89c93d6a01796ad8a9aff0ac992f428096e81e28b0d8b776c80555d3
+
+      Round 1
+        Ann          5
+        Bo           3
+        Cy           3
+        (exhausted)  0
+        (invalid)    1
+
+        Bundle  Teller  First choices
+        east    Pat     Ann 2; Bo 1; Cy 2; (invalid) 1
+        west    Pat     Ann 3; Bo 2; Cy 1
+
+        Reconciled by Pat: 11 votes + 0 exhausted + 1 invalid = 12 cast.
+        Bo and Cy are tied for last place. The chair of the meeting decides.
+        By the chair's ruling, Bo is eliminated.
+
+      The chair takes back the ruling that eliminated Bo.
+      Bo and Cy are tied for last place. The chair of the meeting decides.
+        Bundle west: Pat left without posting.
+        Bundle east: Pat had the tally set aside.
+        By the chair's ruling, Cy is eliminated.
+
+      Round 2
+                     Before  Transfer  After
+        Ann               5         0      5
+        Bo                3        +3      6
+        Cy                3        -3      0
+        (exhausted)       0         0      0
+        (invalid)         1         0      1
+
+        Bundle  Teller  From Cy to
+        east    Sam     Bo 2
+        west    Sam     Bo 1
+
+        Reconciled by Sam: 11 votes + 0 exhausted + 1 invalid = 12 cast.
+        Bo is elected, with 6 of the 11 votes in play.
+
+      """
+  })
+}
+
+test "tie rulings are taken back latest first, past other rounds and an open challenge"
+    with scenarios {
+  with_bundles(() => {
+    write_file("count/count.json", two_rulings)
+    write_file("count/claims.lock", "")
+    write_file(
+      "count/sealed/north",
+      "Ann\nAnn\nAnn > Bo\nBo\nBo > Cy\nCy > Bo\nDi > Cy\nFlo > Ed\n",
+    )
+    write_file(
+      "count/sealed/south",
+      "Ann\nAnn > Di\nBo\nBo > Ann\nCy\nCy > Bo\nDi > Bo\nEd > Ann\n",
+    )
+    expect output_of("undecide count") == """
+      The chair takes back the ruling that eliminated Ed.
+      Di and Ed are tied for last place. The chair of the meeting decides.
+
+      """
+
+    expect output_of("undecide count") == """
+      The chair takes back the ruling that eliminated Flo.
+      Ed and Flo are tied for last place. The chair of the meeting decides.
+
+      """
+
+    expect output_of("sheet count") == """
+      Candidates: Ann, Bo, Cy, Di, Ed, Flo
+      Ballots cast: 16
+
+        Bundle  Ballots  SHA-256
+        north         8  05f8183db8d74b2896c7b48cd6a446967855ad6e1db807193c12b620cae0da03
+        south         8  f5430d7f4c19398333bee242a509337f663dc51977b69de8d84459762ef03e2d
+
+      Round 1
+        Ann          5
+        Bo           4
+        Cy           3
+        Di           2
+        Ed           1
+        Flo          1
+        (exhausted)  0
+        (invalid)    0
+
+        Bundle  Teller  First choices
+        north   Pat     Ann 3; Bo 2; Cy 1; Di 1; Flo 1
+        south   Pat     Ann 2; Bo 2; Cy 2; Di 1; Ed 1
+
+        Reconciled by Pat: 16 votes + 0 exhausted + 0 invalid = 16 cast.
+        Ed and Flo are tied for last place. The chair of the meeting decides.
+        By the chair's ruling, Flo is eliminated.
+
+      Round 2
+                     Before  Transfer  After
+        Ann               5         0      5
+        Bo                4         0      4
+        Cy                3         0      3
+        Di                2         0      2
+        Ed                1        +1      2
+        Flo               1        -1      0
+        (exhausted)       0         0      0
+        (invalid)         0         0      0
+
+        Bundle  Teller  From Flo to
+        north   Pat     Ed 1
+        south   Pat     -
+
+        Reconciled by Pat: 16 votes + 0 exhausted + 0 invalid = 16 cast.
+        Di and Ed are tied for last place. The chair of the meeting decides.
+        By the chair's ruling, Ed is eliminated.
+
+      Round 3
+                     Before  Transfer  After
+        Ann               5        +1      6
+        Bo                4         0      4
+        Cy                3         0      3
+        Di                2         0      2
+        Ed                2        -2      0
+        (exhausted)       0        +1      1
+        (invalid)         0         0      0
+
+        Bundle  Teller  From Ed to
+        north   Sam     (exhausted) 1
+        south   Sam     Ann 1
+
+        Reconciled by Sam: 15 votes + 1 exhausted + 0 invalid = 16 cast.
+        Di has the fewest votes, and is eliminated.
+
+      Pat challenges south line 8, "Ed > Ann".
+
+      The chair takes back the ruling that eliminated Ed.
+      Di and Ed are tied for last place. The chair of the meeting decides.
+        Bundle south: Sam left without posting.
+        Bundle north: Sam had the tally set aside.
+
+      The chair takes back the ruling that eliminated Flo.
+      Ed and Flo are tied for last place. The chair of the meeting decides.
+
+      """
+
+    expect output_of("status count") == """
+      Ed and Flo are tied for last place. The chair of the meeting decides.
+        Pat challenges south line 8, "Ed > Ann".
+
+      """
+  })
+}
+
+test "an elimination that the chair didn't choose can't be taken back" with scenarios {
+  with_count(() => {
+    _ = tell("Pat", each("", "y y", always_yes))
+    expect_refused("undecide count", no_ruling)
+  })
+}
+
+test "taking back a tie ruling can't unseat a winner" with scenarios {
+  with_wrong_ruling(() => {
+    expect tell("Pat", "y").stdout.ends_with("Ann is elected.\n")
+    expect_refused("undecide count", "the count is over, so its tie rulings can't be taken back")
   })
 }

@@ -88,6 +88,13 @@ pub fn decide(folder: Store, name: Str) -> Text {
   })
 }
 
+pub fn undecide(folder: Store) -> Text {
+  folder.update((edit state) => {
+    state.take_back() catch reason { fail Problem { message: reason.message } }
+    last_going_back(state)
+  })
+}
+
 pub fn challenge(folder: Store, bundle: Str, line: Int, by: Name) -> Text {
   claim if succeeds {
     Count.challenge returned true
@@ -145,7 +152,7 @@ pub fn rule(folder: Store, bundle: Str, line: Int, ranking: Str) -> Text {
 
     // allow(slow-guard): it only loops over one ballot's choices.
     went_back = state.rule(paper.place, paper.quoted, paper.sealed, reading)
-    last_minute(state) + if went_back { wording.going_back(state.round_number()) } else { "" }
+    last_minute(state) + if went_back { last_going_back(state) } else { "" }
   })
 }
 
@@ -181,4 +188,8 @@ fn refusal(poll: Election, place: Place, reason: Str) -> Problem {
 
 fn last_minute(state: Count) -> Text {
   wording.minute(state.election, state.minutes[state.minutes.size - 1])
+}
+
+fn last_going_back(state: Count) -> Text {
+  wording.going_back(state.election, state.earlier[state.earlier.size - 1])
 }

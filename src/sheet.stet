@@ -18,7 +18,9 @@ pub fn write(state: Count) -> Text {
       :minuted(minute) => "\n{wording.minute(state.election, minute)}"
       :went_back(number) => {
         attempt = state.earlier[number]
-        wording.going_back(attempt.kept + 1)
+        gap = if attempt.to_tie { "\n" } else { "" }  // Otherwise it's part of a ballot's ruling.
+        gap
+          + wording.going_back(state.election, attempt)
           + wording.lapsed_claims(state, number, attempt.rounds.size + 1)
       }
     })

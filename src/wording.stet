@@ -1,10 +1,11 @@
 // The tables and sentences that several commands print.
 import unicode
-import ./count { Count }
+import ./count { Attempt, Count }
 import ./election { Election }
 import ./minutes { Minute, Place, Quotation }
 import ./papers
 import ./tally { Ballot, Candidate, Tally }
+import ./verdict { Verdict }
 
 pub fn indented_table(rows: [List<Text>], alignments: [unicode.Align]) -> Text {
   unicode.format_table(rows, alignments).lines().map(line => "  {line}\n").join("")
@@ -56,7 +57,16 @@ pub fn ranking(poll: Election, reading: Ballot) -> Text {
   choices.map(choice => poll.candidates[choice]).join(" > ")
 }
 
-pub fn going_back(round: Int) -> Text { "The count goes back to round {round}.\n" }
+// The lines that say where the count went back to, as this attempt ended.
+pub fn going_back(poll: Election, attempt: Attempt) -> Text {
+  at = attempt.kept
+  if not attempt.to_tie { return "The count goes back to round {at + 1}.\n" }
+
+  :tied(group) = Verdict.of(attempt.rounds[at].totals.votes, attempt.dropped[..at])
+    else panic("only a tie ruling is taken back")
+  loser = poll.candidates[attempt.dropped[at]]
+  "The chair takes back the ruling that eliminated {loser}.\n{tie(poll, group)}\n"
+}
 
 // As in "east line 4".
 pub fn place(poll: Election, at: Place) -> Text { "{poll.bundles[at.bundle].name} line {at.line}" }
