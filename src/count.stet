@@ -273,8 +273,10 @@ pub fn Count.minutes_on(self, bundle: Size) -> List<Minute> {
   @minutes.filter(minute => minute.place.bundle == bundle)
 }
 
+// How often the chair has ruled on a ballot, or taken back a tie ruling.
 pub fn Count.rulings_made(self) -> Size {
   @minutes.count(minute => minute.act is not :challenged(_))
+    + @earlier.count(attempt => attempt.to_tie)
 }
 
 pub fn Count.holds(self, ticket: Ticket) -> Bool {

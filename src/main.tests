@@ -1938,3 +1938,33 @@ test "taking back a tie ruling can't unseat a winner" with scenarios {
     expect_refused("undecide count", "the count is over, so its tie rulings can't be taken back")
   })
 }
+
+test "tellers wait at a tie that's reopened, and a late answer counts for nothing" with scenarios {
+  with_wrong_ruling(() => {
+    pat = teller_at("Pat", 2, "west")
+    _ = output_of("undecide count")
+    (answer, reply) = each(
+      ("y", "Not counted: the tally has been set aside."),
+      ("n", "Not posted. The bundle is left for another teller."),
+    )
+    pat.type_text("{answer}\n")
+    expect_output(pat, "{reply}\nBo and Cy are tied for last place.")
+    _ = output_of("decide count --drop Cy")
+    pat.type_text("y\ny\n")
+    expect pat.wait_for_exit(1s) == 0 and pat.stdout().ends_with("Bo is elected.\n")
+  })
+}
+
+test "once a tie ruling is taken back, a teller is offered what they had said no to"
+    with scenarios {
+  with_wrong_ruling(() => {
+    pat = teller_at("Pat", 2, "west")
+    pat.type_text("n\n")
+    expect_output(pat, "Waiting for other tellers")
+    _ = output_of("undecide count")
+    (loser, winner) = each(("Bo", "Ann"), ("Cy", "Bo"))
+    _ = output_of("decide count --drop {loser}")
+    pat.type_text("y\ny\n")
+    expect pat.wait_for_exit(1s) == 0 and pat.stdout().ends_with("{winner} is elected.\n")
+  })
+}

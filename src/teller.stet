@@ -15,7 +15,7 @@ import ./wording
 pub type Answer = yes | no | quit
 
 // A tally that a teller wouldn't confirm. It's left for someone else, until the round ends or the
-// chair makes another ruling.
+// chair rules on a ballot or takes back a tie ruling.
 data Dispute { round: Int, bundle: Size, rulings_made: Size }
 
 fn Dispute.new(state: Count, bundle: Size) -> Dispute {
