@@ -1557,6 +1557,7 @@ type Move =
   | reads(PaperIndex, like: PaperIndex)
   | adds(PaperIndex, Runner)
   | decide(Runner)
+  | undecide
 
 // Keeps a count by hand, with Pat as its only teller, and shares no code with the real one. `story`
 // has the lines that the sheet should have, apart from its tables and verdicts.
@@ -1564,6 +1565,7 @@ type Clerk {
   papers: List<Text> = papers_cast,
   rounds_over: Size = 0,
   out: List<Text> = [],
+  out_by_ruling: List<Text> = [],
   posted: [Bool; 2] = [false; 2],
   held: Size? = none,
   is_at_prompt: Bool = false,
@@ -1641,10 +1643,30 @@ fn Clerk.rule(edit self, paper: PaperIndex, reading: Str) {
     )
     @story.add(replace(edit @lapses, ""))
     @rounds_over = at
-    return @out.truncate(at)
+    @out.truncate(at)
+    return @out_by_ruling.retain(name => @out.has(name))
   }
 
   @announce("rule", paper, "--reads '{reading}'", ruling)
+}
+
+fn Clerk.undecide(edit self) {
+  loser = copy @out_by_ruling.last() else return expect_refused("undecide count", no_ruling)
+  if not @is_counting() and @weakest().is_empty() {
+    return expect_refused("undecide count", too_late)
+  }
+
+  _ = @out_by_ruling.pop()
+  while @out.has(loser) { _ = @out.pop() }
+  @rounds_over = @out.size + 1
+  for box in 0..2 { @set_aside(box) }
+
+  tied = @weakest()
+  taken_back = "The chair takes back the ruling that eliminated {loser}.\n"
+  expect output_of("undecide count")
+    == "{taken_back}{tied[..tied.size - 1].join(", ")} and {tied[tied.size - 1]} "
+      + "are tied for last place. The chair of the meeting decides.\n"
+  @story.add(taken_back + replace(edit @lapses, ""))
 }
 
 // Makes a move in the real count too.
@@ -1677,8 +1699,10 @@ fn Clerk.make(edit self, move: Move, pat: HostProcess) {
       expect run_command("decide count --drop {loser}").exit_code == if may { 0 } else { 1 }
       if not may { return }
       @out.push(loser)
+      @out_by_ruling.push(loser)
       @story.add("  By the chair's ruling, {loser} is eliminated.\n")
     }
+    :undecide => @undecide()
   }
 }
 
@@ -1692,6 +1716,19 @@ fn story_of(shown: Str) -> Text {
 // Random moves seldom get this far: to the tie, past it, to a winner and back to round 3.
 const opening: List<Move> = [:yes(3), :decide(1), :yes(1), :adds(6, 2)]
 
+// Or this far: past two ties, back to the first, and on to a winner.
+const second_thoughts: List<Move> = [
+  :yes(3),
+  :decide(1),
+  :yes(1),
+  :decide(0),
+  :yes(0),
+  :undecide,
+  :undecide,
+  :decide(2),
+  :yes(1),
+]
+
 test "whatever is challenged and ruled, the count and its sheet agree with a clerk's" (
   head_start: u8,
   moves: [Move; 24],
@@ -1701,7 +1738,8 @@ test "whatever is challenged and ruled, the count and its sheet agree with a cle
     for at, box in boxes { write_file(box, papers_cast[5 * at..5 * at + 5].join("\n")) }
     _ = output_of("open count --cast 10 -c Ann -c Bo -c Cy -c Di east west")
     var clerk = Clerk {}, pat = start_teller("Pat"), before = ""
-    for move in opening[..Int(head_start) % (opening.size + 1)] + moves[..] {
+    lead = each(opening, second_thoughts)
+    for move in lead[..Int(head_start) % (lead.size + 1)] + moves[..] {
       if pat.wait_for_exit(100ms) is some(code) {
         expect code == 0
         pat = start_teller("Pat")
@@ -1729,6 +1767,7 @@ const wrong_ruling: Str = embed "golden/wrong-ruling.json"
 const two_rulings: Str = embed "golden/two-rulings.json"
 
 const no_ruling = "no tie ruling to take back"
+const too_late = "the count is over, so its tie rulings can't be taken back"
 
 fn with_wrong_ruling(scene: fn()) {
   with_bundles(() => {
@@ -1935,7 +1974,7 @@ test "an elimination that the chair didn't choose can't be taken back" with scen
 test "taking back a tie ruling can't unseat a winner" with scenarios {
   with_wrong_ruling(() => {
     expect tell("Pat", "y").stdout.ends_with("Ann is elected.\n")
-    expect_refused("undecide count", "the count is over, so its tie rulings can't be taken back")
+    expect_refused("undecide count", too_late)
   })
 }
 
@@ -1966,5 +2005,52 @@ test "once a tie ruling is taken back, a teller is offered what they had said no
     _ = output_of("decide count --drop {loser}")
     pat.type_text("y\ny\n")
     expect pat.wait_for_exit(1s) == 0 and pat.stdout().ends_with("{winner} is elected.\n")
+  })
+}
+
+test "whatever fails, a tie ruling is taken back whole or not at all" with scenarios {
+  with_tie(() => {
+    reach_tie()
+    _ = output_of("decide count --drop Bo")
+    check_all_or_nothing("undecide count", reads: overview)
+  })
+}
+
+test "taking back a tie ruling takes turns with the chair's other commands" with scenarios {
+  with_wrong_ruling(() => {
+    other = each("undecide count", "decide count --drop Cy", "rule count east 6 --reads Bo")
+    check_concurrent("undecide count", other, reads: overview)
+  })
+}
+
+test "tellers may work at once in any order, while a tie ruling is taken back" with scenarios {
+  with_wrong_ruling(() => {
+    runs = simulate(only: [], () => {
+      tasks.map_index(3, at => match at {
+        0 => tell("Pat", always_yes)
+        1 => tell("Sam", always_yes)
+        else => {
+          taken_back = run_command("undecide count")
+          if taken_back.exit_code == 0 { _ = output_of("decide count --drop Cy") }
+          taken_back
+        }
+      })
+    })
+
+    winner = if runs[2] == refusal(too_late) { "Ann" } else { "Bo" }
+    expect runs[..2].all(
+      run => run.exit_code == 0 and run.stdout.ends_with("{winner} is elected.\n")
+    )
+    expect output_of("sheet count").count("is elected") == 1
+  })
+}
+
+test "a saved count is refused if it took back an elimination that wasn't a tie ruling"
+    with scenarios {
+  with_count(() => {
+    _ = tell("Pat", "y y")
+    rounds = json.encode(saved_count().rounds)
+    forged = `"earlier":[{"rounds":` + rounds + `,"dropped":[2],"kept":0,"to_tie":true}]`
+    expect_edit_is_refused(`"earlier":[]`, forged)
   })
 }

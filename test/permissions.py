@@ -56,6 +56,8 @@ def check_count(folder, group, opening_umask, later_umask):
         "challenge": lambda: run(later_umask, "challenge", folder, "all", "1", "--as", "Lee"),
         "rule": lambda: run(later_umask, "rule", folder, "all", "1", "--reads", "Ann > Bo"),
         "decide": lambda: run(later_umask, "decide", folder, "--drop", "Bo"),
+        "undecide": lambda: run(later_umask, "undecide", folder),
+        "decide again": lambda: run(later_umask, "decide", folder, "--drop", "Cy"),
         "finish": lambda: run(later_umask, "tell", folder, "--as", "Sam", answers="y\n"),
     }
 

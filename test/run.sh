@@ -19,7 +19,7 @@ await() {
 # Starts a teller who reads answers from the pipe NAME.in and prints to NAME.out.
 join() {
   mkfifo "$1.in"
-  "$PROGRAM" tell count --as "$1" <> "$1.in" > "$1.out" 2>&1 &
+  "$PROGRAM" tell count --as "$1" <> "$1.in" >> "$1.out" 2>&1 &
   started="$started $!"
 }
 
@@ -48,6 +48,17 @@ kill -CONT "$sam"
 echo y > Sam.in
 await Sam.out 'Not counted: the claim is from an earlier round.'
 
+# The chair drops the wrong candidate, and takes that back while both tellers are at a prompt.
+"$PROGRAM" decide count --drop Cy
+await Sam.out 'Round 2, bundle'
+await Lee.out 'Round 2, bundle'
+"$PROGRAM" undecide count
+for teller in Sam Lee; do
+  echo y > "$teller.in"
+  await "$teller.out" 'Not counted: the tally has been set aside.'
+  : > "$teller.out"
+done
+
 "$PROGRAM" decide count --drop Bo
 await Sam.out 'Round 2, bundle'
 await Lee.out 'Round 2, bundle'
@@ -61,6 +72,7 @@ started=""
 await sheet "$(sha256sum east | cut -d' ' -f1)"
 await sheet 'Bundle east: Pat left without posting.'
 await sheet 'Bundle west: Sam had the claim reassigned.'
+await sheet 'The chair takes back the ruling that eliminated Cy.'
 await sheet 'Cy is elected, with 4 of the 7 votes in play.'
 
 # The sheet waits for nobody: not for the folder's lock, nor for a pipe in a bundle's place.
