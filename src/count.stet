@@ -477,6 +477,32 @@ pub table TakeBackRefusal | message: Str {
 
 // Takes back the latest tie ruling that stands, which leaves the count at that tie.
 pub fn Count.take_back(edit self) {
+  claim succeeds
+    == old (not @is_over() and any at in 0..@dropped.size { is_tie_ruling(@rounds, @dropped, at) })
+  claim if fails { self == old self }
+
+  // It goes back to the latest tie ruling, and keeps just the rounds and eliminations before that.
+  claim if succeeds {
+    at = @dropped.size
+    is_tie_ruling(old @rounds, old @dropped, at)
+      and (every later in at + 1..old @dropped.size {
+        not is_tie_ruling(old @rounds, old @dropped, later)
+      })
+      and @rounds == (old @rounds)[..at + 1]
+      and @dropped == (old @dropped)[..at]
+  }
+
+  claim if succeeds {
+    @verdict() is some(:tied(_)) and @earlier.last()?.to_tie == true
+  }
+
+  // Nothing that was counted under the ruling is left, and no claim made so far can be posted.
+  claim if succeeds {
+    (every slot in @slots { slot is :waiting }) and every ticket: Ticket {
+      if ticket.number <= old @tickets_issued { @is_spent(ticket) }
+    }
+  }
+
   tie = @latest_tie_ruling() else fail TakeBackRefusal.no_ruling
   if @is_over() { fail TakeBackRefusal.count_over }
   @go_back(tie, to_tie: true)

@@ -1,9 +1,9 @@
 // What has happened in a count, in order. The sheet shows it, and the audit recounts it.
-import ./count { Count }
+import ./count { Count, is_tie_ruling }
 import ./minutes { Minute, Stage }
 import ./reconcile { Round }
 import ./tally { Candidate }
-import ./verdict { Verdict }
+import ./verdict { Verdict, ends_count, is_last }
 
 // A round that's over, with the one that it followed and the candidates who were already out.
 pub data PastRound { attempt: Size, round: Round, previous: Round?, dropped: List<Candidate> }
@@ -23,9 +23,24 @@ pub fn of(state: Count) -> List<Event> {
     any event in result { is_round(event, state.rounds, state.dropped, at) }
   }
 
+  // Nor is any going back, or anyone whom the chair dropped, even if that no longer stands.
+  claim every number in 0..state.earlier.size { result.has(:went_back(number)) }
+  claim every number in 0..=state.earlier.size {
+    every at, loser in state.dropped_in(number) {
+      if is_tie_ruling(state.rounds_of(number), state.dropped_in(number), at) {
+        result.has(:tie_broken(loser))
+      }
+    }
+  }
+
   var all = List<Dated>(), start = Stage { attempt: 0, rounds: 0, dropped: 0 }
   for number, attempt in state.earlier {
     invariant has_rounds(all, state.rounds_of(number), state.dropped_in(number), start.rounds)
+    invariant has_rulings(all, state.rounds_of(number), state.dropped_in(number), start.dropped)
+    invariant every done, past in state.earlier[..number] {
+      has_rulings(all, past.rounds, past.dropped, past.dropped.size)
+        and any dated in all { dated.event == :went_back(done) }
+    }
 
     add_rounds(edit all, start, attempt.rounds, attempt.dropped)
     start = Stage { attempt: number + 1, rounds: attempt.rounds_kept(), dropped: attempt.kept }
@@ -39,15 +54,32 @@ pub fn of(state: Count) -> List<Event> {
     all.push(Dated { stage: minute.stage, event: :minuted(minute) })
   }
 
+  prove has_rulings(all, state.rounds, state.dropped, state.dropped.size)
+  prove every past in state.earlier {
+    has_rulings(all, past.rounds, past.dropped, past.dropped.size)
+  }
+
   all.sort_by(dated => dated.stage)
   all.map(dated => dated.event)
 }
 
 // Adds an attempt's rounds and tie rulings, apart from those that it started with.
 fn add_rounds(edit all: List<Dated>, start: Stage, rounds: [Round], dropped: [Candidate]) {
+  proved require start.dropped <= start.rounds, dropped.size <= rounds.size
+  proved require every at, loser in dropped {
+    votes = rounds[at].totals.votes
+    is_last(loser, votes, dropped[..at]) and not ends_count(votes)
+  }
+
   claim if has_rounds(old all, rounds, dropped, start.rounds) {
     has_rounds(all, rounds, dropped, rounds.size)
   }
+
+  claim if has_rulings(old all, rounds, dropped, start.dropped) {
+    has_rulings(all, rounds, dropped, dropped.size)
+  }
+
+  claim (old all).is_prefix_of(all)
 
   attempt = start.attempt
   for at in start.dropped..rounds.size {
@@ -79,6 +111,15 @@ pub spec fn minutes_in(events: [Event]) -> [Minute] {
 spec fn has_rounds(all: [Dated], rounds: [Round], dropped: [Candidate], size: Int) -> Bool {
   every at in 0..size {
     any dated in all { is_round(dated.event, rounds, dropped, at) }
+  }
+}
+
+// Whether each tie ruling among the first `size` eliminations is there.
+spec fn has_rulings(all: [Dated], rounds: [Round], dropped: [Candidate], size: Int) -> Bool {
+  every at, loser in dropped {
+    if at < size and is_tie_ruling(rounds, dropped, at) {
+      any dated in all { dated.event == :tie_broken(loser) }
+    }
   }
 }
 

@@ -44,8 +44,9 @@ claim before sheet.write(state) {
   }
 }
 
-// Only the chair's command settles a tie.
+// Only the chair's commands settle a tie, or take that back.
 claim never uses Count.break_tie except [oversight.decide]
+claim never uses Count.take_back except [oversight.undecide]
 
 // Only the chair's command changes how a ballot reads, or closes a challenge.
 claim never uses Count.rule except [oversight.rule]

@@ -89,6 +89,11 @@ pub fn decide(folder: Store, name: Str) -> Text {
 }
 
 pub fn undecide(folder: Store) -> Text {
+  claim if succeeds {
+    Count.take_back returned _
+      and after Count.take_back(changed) returned _ { store.Locked.save(state: changed) returned _ }
+  }
+
   folder.update((edit state) => {
     state.take_back() catch reason { fail Problem { message: reason.message } }
     last_going_back(state)
