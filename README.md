@@ -43,6 +43,7 @@ Here it ends with:
 | You want to see who has each bundle | `tellers status chair` |
 | A teller has walked away from the prompt | `tellers reassign chair east` |
 | The chair of the meeting has ruled on a tie | `tellers decide chair --drop Cy` |
+| The chair dropped the wrong one of those tied | `tellers undecide chair` |
 | You doubt how a ballot was typed | `tellers challenge chair east 4 --as Pat` |
 | The chair rules that it says something else | `tellers rule chair east 4 --reads 'Cy > Ann'` |
 | The chair rejects the challenge | `tellers rule chair east 4 --stands` |
@@ -71,6 +72,16 @@ That round and the later ones are set aside, with their eliminations, tie ruling
 
 Each challenge or ruling also sets aside its bundle's claim or posted tally in the open round, so that it's counted again. After any ruling, tellers are again offered the bundles that they said no to.
 
+## Taking back a tie ruling
+`undecide` takes back the latest tie ruling that still stands, and running it again takes back the one before. The count then waits at that tie for `decide`, and the sheet gains what it printed:
+
+    The chair takes back the ruling that eliminated Bo.
+    Bo and Cy are tied for last place. The chair of the meeting decides.
+
+The tied round isn't counted again. Later rounds are set aside, with the open round's claims and tallies. Tellers carry on, and are again offered the bundles that they said no to. Readings and open challenges stay as they are.
+
+It's refused once someone is elected, since only a ruling on a ballot reopens a count that's over.
+
 ## What a sheet vouches for
 Before it prints anything, `sheet` checks each sealed bundle, and recounts it for every round that it shows, by the readings in force when that round ended. It refuses if a bundle is missing, unreadable or altered, or hasn't its recorded number of ballots, or if a saved tally differs from the recount. So observers have to be able to read the ballots in sealed/, which name no voter. `sheet` writes nothing and waits for nobody. The other commands don't recount, so the winner that `status` or `tell` names comes from count.json alone.
 
@@ -92,7 +103,9 @@ These hold for the rules in src/count.stet and the modules that it uses. Who is 
 - A claim that's put back is recorded with its teller, round, bundle and reason, and can't be posted afterwards. As many claims were issued as have lapsed, have been posted or are still held.
 - While a challenge is open, no round ends, nobody is eliminated, and its bundle is neither claimed nor posted. A ballot can be challenged just when it has no open challenge, and ruled to stand just when it has one.
 - After a challenge or a ruling, its bundle has no claim or tally in the open round. What it had is recorded, and a claim that was set aside can't be posted.
-- A new reading sends the count back just when it moves the ballot to another pile in a round that's over, and then to the earliest such round, with every bundle waiting. Otherwise the rounds and the other bundles are left alone. Nothing else undoes a round. Looking up the sealed ballot that the reading is compared with is only tested.
+- A new reading sends the count back just when it moves the ballot to another pile in a round that's over, and then to the earliest such round, with every bundle waiting. Otherwise the rounds and the other bundles are left alone. Looking up the sealed ballot that the reading is compared with is only tested.
+- A tie ruling can be taken back just when one stands and the count isn't over. It's the latest that's taken back, and the count is then at that tie, with just the rounds and eliminations that came before the ruling. Every bundle is waiting, no claim made until then can be posted, and readings and challenges are unchanged.
+- Nothing else undoes a round or an elimination, and only a new reading reopens a count that's over.
 - A bundle's true tally passes the check that it adds up, if its last tally was true and it has the number of ballots that was recorded.
 
 For reading a bundle, whose meaning is set out in src/notation.stet:
@@ -109,8 +122,9 @@ For the commands:
 - A teller only takes over a claim whose lock the kernel has reported free, and it's recorded as left.
 - A teller only saves a count with the id, candidates and bundles that they found on joining. `open` makes each id from 16 fresh random bytes.
 - Only `decide` breaks a tie, and only against the candidate that it finds for the name given. If it succeeds, the ruling has been saved.
+- Only `undecide` takes back a tie ruling. If it succeeds, that has been saved.
 - Only `rule` changes a reading or closes a challenge. `--reads` gives the ranking that was typed to the line that was named. If `challenge` or `rule` succeeds, its record has been saved.
-- The list of events that a sheet is written from has every challenge, every ruling on a ballot and every round that stands.
+- The list of events that a sheet is written from has every challenge, every ruling on a ballot, every taking back and every round that stands. It has a tie ruling against each candidate whom the chair has ever dropped. That it has one for each time is only tested.
 - `open` only writes a file that it found to be missing, or to have the same bytes already.
 - `sheet` writes no file.
 - Each change to a count is saved with all that was read after the folder was locked: its rounds, eliminations, challenges, rulings and lapsed claims. A tally that was posted in the open round is kept, or else recorded as set aside.
@@ -118,7 +132,7 @@ For the commands:
 These are about one process. That the lock keeps other processes out until the save is only tested. Nothing proves that a command finishes, or never panics.
 
 ## What's checked as it runs
-Each time count.json is read, it's refused unless its totals add up, its eliminations were of last-placed candidates and came before the count was decided, its claims add up to the number issued, no lapsed claim is still held, and no challenged bundle is claimed or posted. Rounds that were set aside are checked too. Each time a bundle is read, it's refused unless it has the SHA-256 that it was sealed with. Before a teller posts, they check that the folder still has the same election, with the same candidates eliminated and the same rulings on their bundle. The proof about a counted tally rests on those last two checks.
+Each time count.json is read, it's refused unless its totals add up, its eliminations were of last-placed candidates and came before the count was decided, its claims add up to the number issued, no lapsed claim is still held, and no challenged bundle is claimed or posted. Rounds that were set aside are checked too, and whatever was taken back has to have been a tie ruling. Each time a bundle is read, it's refused unless it has the SHA-256 that it was sealed with. Before a teller posts, they check that the folder still has the same election, with the same candidates eliminated and the same rulings on their bundle. The proof about a counted tally rests on those last two checks.
 
 Each time a sheet is printed, its tallies are compared with a recount. It's proved that no sheet is made unless each of them is what a text with that bundle's SHA-256 gives, by the rulings that come before that round in the sheet's list of events, for those standing in that round, and that the comparison never calls a true tally false.
 
@@ -127,7 +141,7 @@ Each time a sheet is printed, its tallies are compared with a recount. It's prov
 - That `open` records the size and SHA-256 of the files that it was given.
 - Which bundles are pointed out as copies, and that `open` refuses a candidate who is named after a row of the sheet.
 - The text of the prompt, `status` and the sheet, including that each lapsed claim is listed under its own round. The sheet's rounds are compared with following each paper by hand, in random elections.
-- That the sheet has everything in the order that it happened, keeps the rounds that were set aside, and begins with the whole of every earlier one. It's compared with a clerk's record, under random challenges, rulings and answers.
+- That the sheet has everything in the order that it happened, keeps the rounds that were set aside, and begins with the whole of every earlier one. It's compared with a clerk's record, under random challenges, rulings, takings back and answers.
 - How a ballot is quoted, the prompt's invalid lines after a ruling, and when a teller is again offered a bundle that they said no to.
 - Which fault `sheet` reports when there are several, and that it waits for nobody.
 - That what was typed before a tally appeared can't confirm it. That's tried at a real terminal.
@@ -136,4 +150,4 @@ Each time a sheet is printed, its tallies are compared with a recount. It's prov
 - That a save goes to the folder that was read, and what a teller says when their count is removed or replaced. The folder is swapped before each of a teller's file operations in turn.
 - The mode and group of every file, after each kind of change and under several umasks. All the tests run under one login, so none has a second user open the files.
 
-Eight tellers who answered at once counted a million ballots in 100 bundles, with ten candidates, in about 3 seconds. Each change rewrites count.json, so the time grows with the square of the number of bundles: 500 took 13 seconds. `sheet` recounts that million in about half a second, and `challenge` or `rule` takes a tenth of a second if they're all in one bundle. Each time the count goes back, count.json keeps a copy of the rounds that it had.
+Eight tellers who answered at once counted a million ballots in 100 bundles, with ten candidates, in about 3 seconds. Each change rewrites count.json, so the time grows with the square of the number of bundles: 500 took 13 seconds. `sheet` recounts that million in about half a second, and `challenge` or `rule` takes a tenth of a second if they're all in one bundle. `undecide` reads no ballots, and takes a few milliseconds. Each time the count goes back, count.json keeps a copy of the rounds that it had.
