@@ -93,7 +93,7 @@ The whole state is in count.json, which is changed under a lock on the folder, a
 `open` gives each count a random id, and a teller compares it with the one that they joined before each change. Files are written through the handle of the folder that was locked, so nothing lands in another folder that has just taken its name.
 
 ## What's proved
-These hold for the rules in src/count.stet and the modules that it uses. Who is eliminated or elected goes by the rounds that haven't been set aside.
+These hold for the rules in src/count.stet and the modules that it uses. A round that has been set aside no longer eliminates or elects anyone.
 - In every round, the candidates' votes plus the exhausted and invalid ballots equal the ballots cast, and each total is the sum of what was posted for the bundles.
 - Nobody is eliminated or elected except by a round that has every bundle in it. A round ends just when its last bundle is posted, and that bundle's teller is recorded as having reconciled it.
 - A result from an earlier round or a reassigned claim is refused and changes nothing. A claim that has been used or lost never becomes good again.
@@ -104,9 +104,10 @@ These hold for the rules in src/count.stet and the modules that it uses. Who is 
 - While a challenge is open, no round ends, nobody is eliminated, and its bundle is neither claimed nor posted. A ballot can be challenged just when it has no open challenge, and ruled to stand just when it has one.
 - After a challenge or a ruling, its bundle has no claim or tally in the open round. What it had is recorded, and a claim that was set aside can't be posted.
 - A new reading sends the count back just when it moves the ballot to another pile in a round that's over, and then to the earliest such round, with every bundle waiting. Otherwise the rounds and the other bundles are left alone. Looking up the sealed ballot that the reading is compared with is only tested.
-- A tie ruling can be taken back just when one stands and the count isn't over. It's the latest that's taken back, and the count is then at that tie, with just the rounds and eliminations that came before the ruling. Every bundle is waiting, no claim made until then can be posted, and readings and challenges are unchanged.
-- Nothing else undoes a round or an elimination, and only a new reading reopens a count that's over.
-- A bundle's true tally passes the check that it adds up, if its last tally was true and it has the number of ballots that was recorded.
+- A tie ruling can be taken back just when one stands and the count isn't over. The latest is taken back, which leaves the count at that tie, with just the rounds and eliminations that came before the ruling.
+- No tally or claim that was made under a tie ruling counts once it's taken back. Readings and challenges are unchanged.
+- Nothing but a new reading or a taking back undoes a round or an elimination, and only a new reading reopens a count that's over. For this rule and for taking back, it's only tested that having a winner makes a count over.
+- A correct tally is never refused for not adding up, so long as the bundle's recorded size and its tally in the round before were correct too.
 
 For reading a bundle, whose meaning is set out in src/notation.stet:
 - Each line that isn't empty or a comment gives one ballot. A valid one has just the candidates who are named, in the order written.
@@ -116,25 +117,30 @@ For reading a bundle, whose meaning is set out in src/notation.stet:
 These take Stet's unicode library on trust for what a space is, and for when two names are the same.
 
 For the commands:
-- A tally that's counted was made from a text with its own bundle's SHA-256, for that count's candidates in their order, and for those who are standing in that round. Each ballot in it counts by its latest ruled reading, or else as it was sealed.
+- A tally that's counted was made from a text that matches its bundle's seal (the SHA-256 that `open` recorded), for the candidates who are standing in that count and round. Each ballot in it counts by its latest ruled reading, or else as it was sealed.
 - A tally is posted only after the prompt for that same tally has read an answer that was understood as yes.
 - A teller's no is recorded as a dispute, their quit as leaving, and `reassign` as a reassignment, unless the claim was already lost. That record, or a posted tally, is saved before the command goes on.
 - A teller only takes over a claim whose lock the kernel has reported free, and it's recorded as left.
 - A teller only saves a count with the id, candidates and bundles that they found on joining. `open` makes each id from 16 fresh random bytes.
-- Only `decide` breaks a tie, and only against the candidate that it finds for the name given. If it succeeds, the ruling has been saved.
-- Only `undecide` takes back a tie ruling. If it succeeds, that has been saved.
-- Only `rule` changes a reading or closes a challenge. `--reads` gives the ranking that was typed to the line that was named. If `challenge` or `rule` succeeds, its record has been saved.
-- The list of events that a sheet is written from has every challenge, every ruling on a ballot, every taking back and every round that stands. It has a tie ruling against each candidate whom the chair has ever dropped. That it has one for each time is only tested.
+- Only `decide` breaks a tie, and only against the candidate that it finds for the name given.
+- Only `undecide` takes back a tie ruling, though a new reading may set one aside with its round.
+- Only `rule` changes a reading or closes a challenge. `--reads` gives its ranking to the line that it's given. That `challenge` and `--stands` act on the right ballot is only tested.
+- If `decide`, `undecide`, `challenge` or `rule` succeeds, its change has been saved.
+- The sheet is written from a list of events, which has every round that stands, every challenge, ruling on a ballot and taking back, and each candidate whom the chair has ever dropped. It's only tested that they're in order, and that one that happens twice is listed twice.
 - `open` only writes a file that it found to be missing, or to have the same bytes already.
 - `sheet` writes no file.
-- Each change to a count is saved with all that was read after the folder was locked: its rounds, eliminations, challenges, rulings and lapsed claims. A tally that was posted in the open round is kept, or else recorded as set aside.
+- A save loses none of the rounds, eliminations, challenges, rulings or lapsed claims that were loaded once the folder was locked. A tally that was posted in the open round is kept, or else recorded as set aside.
 
-These are about one process. That the lock keeps other processes out until the save is only tested. Nothing proves that a command finishes, or never panics.
+The proofs about the commands share some gaps. These are only tested:
+- that the lock keeps other processes out until the save, since each proof is about one process
+- that the command line is passed on as it was typed, and count.json is loaded as it was saved
+- that a seal covers the whole of a bundle's text, so that an altered bundle won't match
+- that a command does its job whenever the rules allow it, and doesn't refuse, hang or panic
 
 ## What's checked as it runs
-Each time count.json is read, it's refused unless its totals add up, its eliminations were of last-placed candidates and came before the count was decided, its claims add up to the number issued, no lapsed claim is still held, and no challenged bundle is claimed or posted. Rounds that were set aside are checked too, and whatever was taken back has to have been a tie ruling. Each time a bundle is read, it's refused unless it has the SHA-256 that it was sealed with. Before a teller posts, they check that the folder still has the same election, with the same candidates eliminated and the same rulings on their bundle. The proof about a counted tally rests on those last two checks.
+Each time count.json is read, it's refused unless its totals add up, its eliminations were of last-placed candidates and came before the count was decided, its claims add up to the number issued, no lapsed claim is still held, and no challenged bundle is claimed or posted. Rounds that were set aside are checked too, and whatever was taken back has to have been a tie ruling. Each time a bundle is read, it's refused unless it has the SHA-256 that it was sealed with. Before a teller posts, they check that the folder still has the same election, with the same candidates eliminated and the same rulings on their bundle. The proof that a counted tally comes from its own bundle rests on those last two checks.
 
-Each time a sheet is printed, its tallies are compared with a recount. It's proved that no sheet is made unless each of them is what a text with that bundle's SHA-256 gives, by the rulings that come before that round in the sheet's list of events, for those standing in that round, and that the comparison never calls a true tally false.
+Each time a sheet is printed, its tallies are compared with a recount. It's proved that no sheet is made unless every tally agrees with the recount, and that a correct tally is never called false. That recount is of a text that matches the bundle's seal, for those standing in the round, by the rulings that come before it in the list of events.
 
 ## What's only tested
 - Which words mean yes, no and quit, finding a candidate or a bundle by its name, and which reason is given for an invalid ballot.
