@@ -1,7 +1,7 @@
 # Notes
 
 ## Open questions about the spec
-Should `undecide` reopen a count that has a winner? Its ticket says "however many rounds have been counted since", but doesn't mention a winner or rule 9, which forbids it. So rule 9 is kept, and `undecide` is refused once the count is over. Allowing it would mend a slip that's noticed late, but would also let the chair change a tie ruling after seeing who won.
+None.
 
 ## Rules that must always hold
 1. In every round, the candidates' votes plus the exhausted and invalid ballots equal the ballots cast.

@@ -80,7 +80,7 @@ Each challenge or ruling also sets aside its bundle's claim or posted tally in t
 
 The tied round isn't counted again. Later rounds are set aside, with the open round's claims and tallies. Tellers carry on, and are again offered the bundles that they said no to. Readings and open challenges stay as they are.
 
-It's refused once someone is elected, since only a ruling on a ballot reopens a count that's over.
+It's refused once the count is over, so that the chair can't simply choose again after seeing who won. Only a ruling on a ballot reopens such a count.
 
 ## What a sheet vouches for
 Before it prints anything, `sheet` checks each sealed bundle, and recounts it for every round that it shows, by the readings in force when that round ended. It refuses if a bundle is missing, unreadable or altered, or hasn't its recorded number of ballots, or if a saved tally differs from the recount. So observers have to be able to read the ballots in sealed/, which name no voter. `sheet` writes nothing and waits for nobody. The other commands don't recount, so the winner that `status` or `tell` names comes from count.json alone.
