@@ -2054,3 +2054,9 @@ test "a saved count is refused if it took back an elimination that wasn't a tie 
     expect_edit_is_refused(`"earlier":[]`, forged)
   })
 }
+
+const needs_only = "put quotes around the whole ranking, or add --only if it has just one name"
+
+test "a ranking that the shell has cut off at its > is refused" with scenarios {
+  with_finished_count(() => expect_refused("rule count east 4 --reads Cy", needs_only))
+}
