@@ -100,6 +100,7 @@ data Decide {
 
 data Rule {
   reads: Text?,  // what it says, or - for a blank paper
+  only: Bool,    // needed if the ranking has just one name
   stands: Bool,  // close its challenge, and leave it as it reads
 } where stands == (reads is none), "give either --reads or --stands"
 
@@ -151,6 +152,11 @@ fn print_sheet(folder: Store) {
 
 fn run(command: Command) {
   claim before oversight.decide(_, name) { command is :decide(_, given) and name == given.loser }
+
+  // A ballot is never ruled to have just one choice unless the chair says --only.
+  claim before Count.rule(_, _, _, _, reading) {
+    if reading is :ranked([_]) { command is :rule(_, _, _, given) and given.only }
+  }
 
   match command {
     :open(folder, files, options) => open_count(Store.new(folder.path()), files, options)
