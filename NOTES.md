@@ -22,6 +22,7 @@ None.
 16. Each sheet begins with the whole of every earlier one.
 17. Nothing counted under a tie ruling that was taken back goes toward the result.
 18. The sheet shows every tie ruling, and every taking back, in the order that they happened.
+19. A ballot is never ruled to have just one choice unless the chair says `--only`.
 
 ## Other rules
 - The count ends as soon as one candidate has more than half of the votes still in play, which leaves out exhausted and invalid ballots. If no ballot is valid, nobody is elected.
@@ -49,7 +50,7 @@ None.
 - A reassigned bundle goes to whichever teller is free first. That may be the same one, under a new claim.
 - The candidates, the list of bundles and the chair's rulings aren't sealed. An earlier sheet is their check.
 - A ballot is quoted by its latest ruled reading, or else by its sealed line, which is trimmed and then has each control character, line separator or direction mark turned into a space.
-- `challenge` and `rule` check the bundle's name, its sealed copy, the line and then the ranking or the challenge, and report the first that's wrong. A LINE of 0 or less "isn't a ballot". A RANKING that's empty, a comment or several lines "isn't a ballot line".
+- `challenge` and `rule` check the bundle's name, its sealed copy, the line and then the ranking or the challenge, and report the first that's wrong. A missing `--only` comes after all of those. A LINE of 0 or less "isn't a ballot". A RANKING that's empty, a comment or several lines "isn't a ballot line".
 - A ballot has one open challenge at most, and can be challenged again after a ruling. `--stands` needs an open challenge, and keeps the ballot's latest reading.
 - Every challenge or ruling sets aside its bundle's claim or posted tally in the open round, even if it changes no reading. Going back does so for every bundle, in the order that they were sealed.
 - A late yes to a claim that was set aside is told so, however far the count has got since.

@@ -46,6 +46,7 @@ Here it ends with:
 | The chair dropped the wrong one of those tied | `tellers undecide chair` |
 | You doubt how a ballot was typed | `tellers challenge chair east 4 --as Pat` |
 | The chair rules that it says something else | `tellers rule chair east 4 --reads 'Cy > Ann'` |
+| The chair rules that it has just one choice | `tellers rule chair east 4 --reads Cy --only` |
 | The chair rejects the challenge | `tellers rule chair east 4 --stands` |
 | A teller's process has died | Nothing. Their bundle goes to the next teller who is free |
 
@@ -69,6 +70,8 @@ A ballot is known by its bundle and its line, counting from 1 and including comm
     The count goes back to round 2.
 
 That round and the later ones are set aside, with their eliminations, tie rulings and any winner. They stay on the sheet, and their replacements follow. If the count was over, its tellers have exited and need to join again.
+
+Put quotes around a ranking, or the shell cuts it off at the first `>`. So that this can't go unnoticed, a ranking of just one name is refused without `--only`. With a longer ranking, `-` or `--stands`, `--only` does nothing.
 
 Each challenge or ruling also sets aside its bundle's claim or posted tally in the open round, so that it's counted again. After any ruling, tellers are again offered the bundles that they said no to.
 
@@ -125,6 +128,7 @@ For the commands:
 - Only `decide` breaks a tie, and only against the candidate that it finds for the name given.
 - Only `undecide` takes back a tie ruling, though a new reading may set one aside with its round.
 - Only `rule` changes a reading or closes a challenge. `--reads` gives its ranking to the line that it's given. That `challenge` and `--stands` act on the right ballot is only tested.
+- A ballot is never ruled to have just one choice unless the command has `--only`.
 - If `decide`, `undecide`, `challenge` or `rule` succeeds, its change has been saved.
 - The sheet is written from a list of events, which has every round that stands, every challenge, ruling on a ballot and taking back, and each candidate whom the chair has ever dropped. It's only tested that they're in order, and that one that happens twice is listed twice.
 - `open` only writes a file that it found to be missing, or to have the same bytes already.

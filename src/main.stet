@@ -169,8 +169,8 @@ fn run(command: Command) {
     :undecide(folder) => io.write_stdout(oversight.undecide(Store.new(folder.path())))
     :challenge(folder, bundle, line, options) =>
       io.write_stdout(oversight.challenge(Store.new(folder.path()), bundle, line, options.name))
-    :rule(folder, bundle, line, Rule { reads: some(ranking), .. }) =>
-      io.write_stdout(oversight.rule(Store.new(folder.path()), bundle, line, ranking))
+    :rule(folder, bundle, line, Rule { reads: some(ranking), only, .. }) =>
+      io.write_stdout(oversight.rule(Store.new(folder.path()), bundle, line, ranking, only))
     :rule(folder, bundle, line, _) =>
       io.write_stdout(oversight.let_stand(Store.new(folder.path()), bundle, line))
     :sheet(folder) => print_sheet(Store.new(folder.path()))

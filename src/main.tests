@@ -1411,7 +1411,7 @@ test "the prompt and later quotations follow the latest readings" with scenarios
   with_count(() => {
     expect output_of("rule count east 2 --reads -")
       == "The chair rules that east line 2, \"Ann\", reads \"-\".\n"
-    _ = output_of("rule count east 6 --reads Cy")
+    _ = output_of("rule count east 6 --reads Cy --only")
     expect output_of("rule count east 6 --reads bo>cy")
       == "The chair rules that east line 6, \"Cy\", reads \"Bo > Cy\".\n"
     expect output_of("challenge count east 2 --as Lee") == "Lee challenges east line 2, \"-\".\n"
@@ -1472,7 +1472,7 @@ test "a tally isn't posted to a copy of the count in which its ballot reads anot
     with scenarios {
   with_count(() => {
     backup = read_file("count/count.json") else panic("the count was opened")
-    _ = output_of("rule count east 4 --reads Ann")
+    _ = output_of("rule count east 4 --reads Ann --only")
     pat = teller_at("Pat", 1, "east")
     var other = json.decode_saved<Count>(backup)
     _ = other.claim_bundle(0, "Pat")
@@ -1488,7 +1488,7 @@ test "a no from before the count went back doesn't keep a teller from the recoun
     pat = teller_at("Pat", 2, "east")
     pat.type_text("n\n")
     expect_output(pat, "Round 2, bundle west")
-    expect output_of("rule count east 6 --reads Bo").ends_with("back to round 1.\n")
+    expect output_of("rule count east 6 --reads Bo --only").ends_with("back to round 1.\n")
     pat.type_text("n\ny\ny\ny\ny\n")
     expect pat.wait_for_exit(1s) == 0 and pat.stdout().ends_with("Bo is elected.\n")
   })
@@ -1500,7 +1500,7 @@ test "whatever fails, a challenge or a ruling on a ballot is made whole or not a
     with scenarios {
   with_count(() => {
     _ = tell("Pat", "y y y")
-    command = each("challenge count east 6 --as Lee", "rule count east 6 --reads Bo")
+    command = each("challenge count east 6 --as Lee", "rule count east 6 --reads Bo --only")
     check_all_or_nothing(command, reads: overview)
   })
 }
@@ -1510,7 +1510,7 @@ test "challenges and rulings that are made at once take turns" with scenarios {
     reach_tie()
     other = each(
       "challenge count all 7 --as Kim",
-      "rule count all 7 --reads Bo",
+      "rule count all 7 --reads Bo --only",
       "decide count --drop Bo",
     )
     check_concurrent("challenge count all 7 --as Lee", other, reads: overview)
@@ -1631,23 +1631,19 @@ fn Clerk.announce(edit self, command: Str, paper: PaperIndex, options: Str, prin
 
 fn Clerk.rule(edit self, paper: PaperIndex, reading: Str) {
   ruling = "The chair rules that {@describe(paper)}, reads \"{reading}\".\n"
+  options = "--reads '{reading}'" + if runners.has(reading) { " --only" } else { "" }
   was = replace(edit @papers[paper], reading)
   for at in 0..@rounds_over {
     if pile_by_hand(was, @out[..at]) == pile_by_hand(reading, @out[..at]) { continue }
     for box in 0..2 { @set_aside(box) }
-    @announce(
-      "rule",
-      paper,
-      "--reads '{reading}'",
-      "{ruling}The count goes back to round {at + 1}.\n",
-    )
+    @announce("rule", paper, options, "{ruling}The count goes back to round {at + 1}.\n")
     @story.add(replace(edit @lapses, ""))
     @rounds_over = at
     @out.truncate(at)
     return @out_by_ruling.retain(name => @out.has(name))
   }
 
-  @announce("rule", paper, "--reads '{reading}'", ruling)
+  @announce("rule", paper, options, ruling)
 }
 
 fn Clerk.undecide(edit self) {
@@ -2018,7 +2014,7 @@ test "whatever fails, a tie ruling is taken back whole or not at all" with scena
 
 test "taking back a tie ruling takes turns with the chair's other commands" with scenarios {
   with_wrong_ruling(() => {
-    other = each("undecide count", "decide count --drop Cy", "rule count east 6 --reads Bo")
+    other = each("undecide count", "decide count --drop Cy", "rule count east 6 --reads Bo --only")
     check_concurrent("undecide count", other, reads: overview)
   })
 }
@@ -2059,4 +2055,37 @@ const needs_only = "put quotes around the whole ranking, or add --only if it has
 
 test "a ranking that the shell has cut off at its > is refused" with scenarios {
   with_finished_count(() => expect_refused("rule count east 4 --reads Cy", needs_only))
+}
+
+test "a ranking of one name needs --only, even if that's how the ballot already reads"
+    with scenarios {
+  with_count(() => {
+    (line, quoted) = each((2, "Ann"), (4, "Cy > Bo"), (6, "-"))
+    command = "rule count east {line} --reads {each("Ann", "' ANN '")}"
+    expect_refused(command, needs_only)
+    expect output_of("{command} --only")
+      == "The chair rules that east line {line}, \"{quoted}\", reads \"Ann\".\n"
+  })
+}
+
+test "a name that's no candidate's is reported before a missing --only" with scenarios {
+  with_count(() => {
+    expect_refused(
+      "rule count east 4 --reads Di",
+      "the ranking is invalid, as it names someone who isn't a candidate",
+    )
+  })
+}
+
+test "--only does nothing to a longer ranking, a blank paper or --stands" with scenarios {
+  with_count(() => {
+    _ = output_of("challenge count east 4 --as Lee")
+    (option, ruling) = each(
+      ("--reads Cy>Ann", `reads "Cy > Ann"`),
+      ("--reads -", `reads "-"`),
+      ("--stands", "stands"),
+    )
+    expect output_of("rule count east 4 {option} --only")
+      == "The chair rules that east line 4, \"Cy > Bo\", {ruling}.\n"
+  })
 }

@@ -136,7 +136,7 @@ pub fn let_stand(folder: Store, bundle: Str, line: Int) -> Text {
   })
 }
 
-pub fn rule(folder: Store, bundle: Str, line: Int, ranking: Str) -> Text {
+pub fn rule(folder: Store, bundle: Str, line: Int, ranking: Str, said_only: Bool) -> Text {
   // It only rules on the ballot that was named, and gives it the reading that was typed.
   claim before Count.rule(found, place, _, _, given) {
     found.election.find_bundle(bundle) == place.bundle
@@ -154,6 +154,13 @@ pub fn rule(folder: Store, bundle: Str, line: Int, ranking: Str) -> Text {
   folder.update((edit state) => {
     paper = find_paper(folder, state, bundle, line)
     reading = read_ranking(state.election, ranking)
+
+    // One name is all that the shell leaves of a ranking that has no quotes.
+    if reading is :ranked([_]) and not said_only {
+      fail Problem {
+        message: "put quotes around the whole ranking, or add --only if it has just one name",
+      }
+    }
 
     // allow(slow-guard): it only loops over one ballot's choices.
     went_back = state.rule(paper.place, paper.quoted, paper.sealed, reading)

@@ -49,7 +49,7 @@ def overrule(at):
     place = ["count", files[at % BUNDLES], str(at // BUNDLES + 1)]
     assert f'"{written(ballots[at])}"' in run("challenge", *place, "--as", "Lee")
     ballots[at] = draw_ballot()
-    run("rule", *place, "--reads", written(ballots[at]))
+    run("rule", *place, "--reads", written(ballots[at]), "--only")
 
 
 began = time.monotonic()
