@@ -2089,3 +2089,19 @@ test "--only does nothing to a longer ranking, a blank paper or --stands" with s
       == "The chair rules that east line 4, \"Cy > Bo\", {ruling}.\n"
   })
 }
+
+test "three ballots for YILMAZ elect Yılmaz" with scenarios {
+  with_bundles(() => {
+    write_file("all", "YILMAZ\nYILMAZ\nYILMAZ\nAnn\n")
+    _ = output_of("open count --cast 4 -c Yılmaz -c Ann all")
+    expect tell("Pat", "y").stdout.lines().last() == "Yılmaz is elected."
+  })
+}
+
+test "two Windows files can be joined into one bundle" with scenarios {
+  with_bundles(() => {
+    write_file("all", "\u{feff}Ann\r\n" + "\u{feff}Bo\r\nBo\r\n")
+    expect output_of("open count --cast 3 -c Ann -c Bo all")
+      == "Sealed 3 ballots in 1 bundle. Round 1 is open.\n"
+  })
+}
