@@ -28,3 +28,50 @@ test "candidates and bundles are found whatever their case" {
 }
 
 expect fingerprint("abc") == "ba7816bf8f01cfea414140de5dae2223b00361a396177a9cb410ff61f20015ad"
+
+// Each row has the ways to write one piece of a name. No two rows mean the same.
+const pieces: List<List<Text>> = [
+  ["i", "I", "İ", "ı", "I\u{307}", "i\u{307}", "ı\u{307}", "İ\u{307}"],
+  ["í", "Í", "i\u{301}", "ı\u{301}", "İ\u{301}"],
+  ["ị", "Ị", "ı\u{323}", "İ\u{323}", "Ị\u{307}"],
+  ["í\u{307}"],
+  ["z", "Z"],
+  ["ż", "Z\u{307}"],
+  ["ß", "SS"],
+  ["'", "‘", "’"],
+  ["`"],
+  ["\u{2bc}"],
+  ["a b", "A  B", "a\u{a0}b", "a \u{2000}\u{3000}b"],
+  ["ab"],
+  ["a-b"],
+  ["a\u{200b}b"],
+  ["a\u{feff}b"],
+]
+
+test "every spelling of a name means that candidate or bundle, and can't be another's name" {
+  var people = List<List<Name>>()
+  for first in pieces {
+    for second in pieces {
+      people.push(first.flat_map(a => second.map(b => Name(a + b))))
+    }
+  }
+
+  pick = each(0..8)
+  names = people.map(spellings => spellings[pick % spellings.size])
+  poll = Election.new(names, names.map(name => bundle(name, 0)), 0)
+  for person, spellings in people {
+    for written in spellings {
+      expect poll.find_candidate(written) == person and poll.find_bundle(written) == person
+      expect papers.read(written, names).ballots == [:ranked([person])]
+      expect papers.read_one("{names[person]} > {written}", names) fails :repeated_name
+
+      both = [names[person], written]
+      expect Election.new(both, [bundle("east", 0)], 0) fails SetupError.same_candidate(written)
+      expect Election.new(
+        ["Ann"],
+        both.map(name => bundle(name, 0)),
+        0,
+      ) fails SetupError.same_bundle(written)
+    }
+  }
+}

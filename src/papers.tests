@@ -78,3 +78,14 @@ test "a reading is one valid or blank ballot line" {
   expect read_one("Ann > -", names) fails :unknown_name
   expect read_one("Ann > ann", names) fails :repeated_name
 }
+
+test "files that are joined read as they would without their byte-order marks" {
+  var joined = "", unmarked = ""
+  for _ in 0..3 {
+    file = each("", "\r\n", "# box\r\n", " Ann > Zoë\r\n", "-\n", "Di\n")
+    joined.add(each("", "\u{feff}") + file)
+    unmarked.add(file)
+  }
+
+  expect read(joined, names) == read(unmarked, names)
+}
