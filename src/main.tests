@@ -2105,3 +2105,80 @@ test "two Windows files can be joined into one bundle" with scenarios {
       == "Sealed 3 ballots in 1 bundle. Round 1 is open.\n"
   })
 }
+
+// An earlier version saved this, once it had elected Sıla.
+const old_spelling: Str = embed "golden/old-spelling.json"
+
+fn with_old_spelling(scene: fn()) {
+  with_bundles(() => {
+    write_file("count/count.json", old_spelling)
+    write_file("count/claims.lock", "")
+    write_file(
+      "count/sealed/east",
+      "YILMAZ\nYILMAZ\n\u{feff}Yılmaz\n\u{feff}# second box\nSıla\nSıla\nSila\n",
+    )
+    scene()
+  })
+}
+
+test "an older count's sheet stays true" with scenarios {
+  with_old_spelling(() => {
+    expect output_of("sheet count") == """
+      Candidates: Yılmaz, Sıla, Sila
+      Ballots cast: 7
+
+        Bundle  Ballots  SHA-256
+        east          7  08812c4973be3f028aba3e052ed562be24a330d9ae98a48dd515e0f4f4b4aec6
+
+      Round 1
+        Yılmaz       0
+        Sıla         2
+        Sila         1
+        (exhausted)  0
+        (invalid)    4
+
+        Bundle  Teller  First choices
+        east    Pat     Sıla 2; Sila 1; (invalid) 4
+
+        Reconciled by Pat: 3 votes + 0 exhausted + 4 invalid = 7 cast.
+        Sıla is elected, with 2 of the 3 votes in play.
+
+      """
+  })
+}
+
+test "an older count is ruled on and recounted as it was first read" with scenarios {
+  with_old_spelling(() => {
+    before = output_of("sheet count")
+    for ranking in ["YILMAZ>Sila", "\u{feff}Yılmaz>Sila"] {
+      expect_refused(
+        "rule count east 1 --reads {ranking}",
+        "the ranking is invalid, as it names someone who isn't a candidate",
+      )
+    }
+
+    expect output_of("challenge count east 4 --as Lee")
+      == "Lee challenges east line 4, \"\u{feff}# second box\".\n"
+    _ = output_of("rule count east 4 --stands")
+    expect output_of("rule count east 3 --reads Yılmaz>Sıla>Sila").ends_with("back to round 1.\n")
+    pat = teller_at("Pat", 1, "east")
+    pat.type_text("y\n")
+    expect_output(pat, "Yılmaz and Sila are tied")
+    expect saved_count().rounds[0].totals == Tally { votes: [1, 2, 1], invalid: 3 }
+
+    expect_refused("decide count --drop YILMAZ", "no candidate is named YILMAZ")
+    expect output_of("decide count --drop SILA") == "Sila is eliminated. Round 2 is open.\n"
+    expect output_of("sheet count").starts_with(before)
+  })
+}
+
+test "an older count finds its bundles as it always did" with scenarios {
+  with_old_spelling(() => {
+    forge(`"east"`, `"batı"`)
+    expect_refused("reassign count Batı", "nobody is counting Batı")
+    expect_refused(
+      each("reassign count BATI", "challenge count BATI 1 --as Lee", "rule count BATI 1 --reads -"),
+      "no bundle is named BATI",
+    )
+  })
+}
