@@ -23,13 +23,18 @@ None.
 17. Nothing counted under a tie ruling that was taken back goes toward the result.
 18. The sheet shows every tie ruling, and every taking back, in the order that they happened.
 19. A ballot is never ruled to have just one choice unless the chair says `--only`.
+20. In a new count, spellings that differ only as README.md lists name the same candidate, and no spelling names two.
+21. A ballot reads the same throughout its count, unless the chair rules on it.
 
 ## Other rules
 - The count ends as soon as one candidate has more than half of the votes still in play, which leaves out exhausted and invalid ballots. If no ballot is valid, nobody is elected.
 - One unknown name, repeated name or skipped rank makes the whole ballot invalid, even if its first choice is clear.
 - Every tie for last place goes to the chair of the meeting, even at no votes or between the last two. The chair drops one of the tied candidates, and the next round is counted.
 - Anyone who may write to the count's folder may act as a teller or as the chair. Names are taken on trust.
-- Names of candidates and bundles match whatever their case. A candidate's name can't contain `>`, begin with `#` or be `-`, and no name can have control characters. `open` also refuses a candidate named `(invalid)` or `(exhausted)`, though an older count that has one still works.
+- An i is the same with or without its dot even if it has an accent too, though that accent counts.
+- Several byte-order marks at the start of a line, or of a RANKING, are ignored like one. A mark anywhere else counts, even after a leading space or at the start of a name that's given to `open`.
+- `reassign` repeats a bundle's name as it was typed in that command.
+- A candidate's name can't contain `>`, begin with `#` or be `-`, and no name can have control characters. `open` also refuses a candidate named `(invalid)` or `(exhausted)`, in any spelling, though an older count that has one still works.
 - A bundle is known by its file's name, so two can't share one. A bundle may be empty.
 - `open` copies the bundles into the count's folder, and later edits to the originals change nothing. It lists each invalid ballot, and so does the teller's prompt in round 1.
 - `open` refuses a folder that already has a count, or in which it would overwrite a different file: a sealed/NAME that isn't that bundle, or a claims.lock that isn't empty.

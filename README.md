@@ -61,6 +61,16 @@ Tellers with different logins all need to be able to write the folder and its fi
 
 The 2 in that mode gives new files the folder's group, and not your own. Later commands keep each file's mode and group, whatever the umask of whoever runs them.
 
+## How names match
+On ballots and in commands, the name of a candidate or a bundle matches whatever its case, the spaces around it, or whether an accent was typed as a separate character. Also:
+- I, i, İ and ı are one letter.
+- Any run of whitespace inside a name, such as a no-break space, is one space.
+- The apostrophes ‘, ’ and ' are the same.
+
+Accents and all other differences count, so `Ánn` isn't Ann, and `MaryLee` isn't Mary Lee. Names are printed as they were given to `open`, which refuses two that match. A byte-order mark at the start of any line is ignored, so Windows files can be joined.
+
+A count that an earlier version opened keeps its old rules in every command, so that its tallies and sheets stay true. There, the three differences in that list count, and a byte-order mark is only ignored at the start of a file.
+
 ## Challenges and rulings
 A ballot is known by its bundle and its line, counting from 1 and including comments and empty lines. Anyone may challenge one, even during a tie or once the count is over. Until the chair rules on it, nobody can claim its bundle and no tie can be decided. `status` ends with the open challenges.
 
@@ -88,7 +98,7 @@ It's refused once the count is over, so that the chair can't simply choose again
 ## What a sheet vouches for
 Before it prints anything, `sheet` checks each sealed bundle, and recounts it for every round that it shows, by the readings in force when that round ended. It refuses if a bundle is missing, unreadable or altered, or hasn't its recorded number of ballots, or if a saved tally differs from the recount. So observers have to be able to read the ballots in sealed/, which name no voter. `sheet` writes nothing and waits for nobody. The other commands don't recount, so the winner that `status` or `tell` names comes from count.json alone.
 
-A forger who rewrites the bundles too is only caught by an earlier sheet's SHA-256s. The recount also takes count.json's word for the candidates, the list of bundles, the challenges and rulings, with what they quote, and the tellers' names. A forger who changes those, and puts in the tallies that follow, is likewise only caught by an earlier sheet. So print one as the count opens and after each ruling, and keep them. Every later sheet has to begin with just the same text.
+A forger who rewrites the bundles too is only caught by an earlier sheet's SHA-256s. The recount also takes count.json's word for the candidates, the list of bundles, whether names match by the old rules, the challenges and rulings, with what they quote, and the tellers' names. A forger who changes those, and puts in the tallies that follow, is likewise only caught by an earlier sheet. So print one as the count opens and after each ruling, and keep them. Every later sheet has to begin with just the same text.
 
 ## How the processes cooperate
 The whole state is in count.json, which is changed under a lock on the folder, and replaced by a synced rename. A claim is a numbered ticket there. Its teller also locks that byte of claims.lock, which the kernel releases however the process ends, so no claim depends on a timeout. Tellers who are waiting sleep on inotify.
@@ -113,14 +123,14 @@ These hold for the rules in src/count.stet and the modules that it uses. A round
 - A correct tally is never refused for not adding up, so long as the bundle's recorded size and its tally in the round before were correct too.
 
 For reading a bundle, whose meaning is set out in src/notation.stet:
-- Each line that isn't empty or a comment gives one ballot. A valid one has just the candidates who are named, in the order written.
+- Each line that isn't empty or a comment gives one ballot. In a new count, byte-order marks at its start are ignored. A valid ballot has just the candidates who are named, in the order written.
 - A ballot is invalid, and its line is noted, just when it's blank, skips a rank, or has an unknown or repeated name.
-- A count isn't opened with two candidates, or two bundles, of the same name.
+- A count isn't opened with two candidates, or two bundles, whose names match, so no spelling names two.
 
-These take Stet's unicode library on trust for what a space is, and for when two names are the same.
+These take Stet's unicode library on trust for what a space is. Which spellings match is only tested.
 
 For the commands:
-- A tally that's counted was made from a text that matches its bundle's seal (the SHA-256 that `open` recorded), for the candidates who are standing in that count and round. Each ballot in it counts by its latest ruled reading, or else as it was sealed.
+- A tally that's counted was made from a text that matches its bundle's seal (the SHA-256 that `open` recorded), for the candidates who are standing in that count and round. Each ballot in it counts by its latest ruled reading, or else as it was sealed, under that count's own rules for names.
 - A tally is posted only after the prompt for that same tally has read an answer that was understood as yes.
 - A teller's no is recorded as a dispute, their quit as leaving, and `reassign` as a reassignment, unless the claim was already lost. That record, or a posted tally, is saved before the command goes on.
 - A teller only takes over a claim whose lock the kernel has reported free, and it's recorded as left.
@@ -133,7 +143,7 @@ For the commands:
 - The sheet is written from a list of events, which has every round that stands, every challenge, ruling on a ballot and taking back, and each candidate whom the chair has ever dropped. It's only tested that they're in order, and that one that happens twice is listed twice.
 - `open` only writes a file that it found to be missing, or to have the same bytes already.
 - `sheet` writes no file.
-- A save loses none of the rounds, eliminations, challenges, rulings or lapsed claims that were loaded once the folder was locked. A tally that was posted in the open round is kept, or else recorded as set aside.
+- A save loses none of the rounds, eliminations, challenges, rulings or lapsed claims that were loaded once the folder was locked. A tally that was posted in the open round is kept, or else recorded as set aside. Nor does a save change the count's candidates, seals or rules for names.
 
 The proofs about the commands share some gaps. These are only tested:
 - that the lock keeps other processes out until the save, since each proof is about one process
@@ -144,10 +154,11 @@ The proofs about the commands share some gaps. These are only tested:
 ## What's checked as it runs
 Each time count.json is read, it's refused unless its totals add up, its eliminations were of last-placed candidates and came before the count was decided, its claims add up to the number issued, no lapsed claim is still held, and no challenged bundle is claimed or posted. Rounds that were set aside are checked too, and whatever was taken back has to have been a tie ruling. Each time a bundle is read, it's refused unless it has the SHA-256 that it was sealed with. Before a teller posts, they check that the folder still has the same election, with the same candidates eliminated and the same rulings on their bundle. The proof that a counted tally comes from its own bundle rests on those last two checks.
 
-Each time a sheet is printed, its tallies are compared with a recount. It's proved that no sheet is made unless every tally agrees with the recount, and that a correct tally is never called false. That recount is of a text that matches the bundle's seal, for those standing in the round, by the rulings that come before it in the list of events.
+Each time a sheet is printed, its tallies are compared with a recount. It's proved that no sheet is made unless every tally agrees with the recount, and that a correct tally is never called false. That recount is of a text that matches the bundle's seal, for those standing in the round, by the count's own rules for names and the rulings that come before it in the list of events.
 
 ## What's only tested
 - Which words mean yes, no and quit, finding a candidate or a bundle by its name, and which reason is given for an invalid ballot.
+- Which spellings of a name match, in new counts and older ones, and that an older count is recognized as one.
 - That `open` records the size and SHA-256 of the files that it was given.
 - Which bundles are pointed out as copies, and that `open` refuses a candidate who is named after a row of the sheet.
 - The text of the prompt, `status` and the sheet, including that each lapsed claim is listed under its own round. The sheet's rounds are compared with following each paper by hand, in random elections.
@@ -160,4 +171,4 @@ Each time a sheet is printed, its tallies are compared with a recount. It's prov
 - That a save goes to the folder that was read, and what a teller says when their count is removed or replaced. The folder is swapped before each of a teller's file operations in turn.
 - The mode and group of every file, after each kind of change and under several umasks. All the tests run under one login, so none has a second user open the files.
 
-Eight tellers who answered at once counted a million ballots in 100 bundles, with ten candidates, in about 3 seconds. Each change rewrites count.json, so the time grows with the square of the number of bundles: 500 took 13 seconds. `sheet` recounts that million in about half a second, and `challenge` or `rule` takes a tenth of a second if they're all in one bundle. `undecide` reads no ballots, and takes a few milliseconds. Each time the count goes back, count.json keeps a copy of the rounds that it had.
+Eight tellers who answered at once counted a million ballots in 100 bundles, with ten candidates, in about 3 seconds. Each change rewrites count.json, so the time grows with the square of the number of bundles: 500 took 13 seconds. `sheet` recounts that million in under half a second, and `challenge` or `rule` takes a tenth of a second if they're all in one bundle. `undecide` reads no ballots, and takes a few milliseconds. Each time the count goes back, count.json keeps a copy of the rounds that it had.

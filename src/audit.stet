@@ -27,7 +27,7 @@ pub fn check(folder: Store, state: Count) {
       fail Problem { message: "no sealed bundle can be named {bundle.name}" }
     }
 
-    found = papers.read(text, poll.candidates)
+    found = papers.read(text, poll.candidates, poll.spelling)
     if found.ballots.size != bundle.ballots {
       fail Problem {
         message: "the sealed bundle {bundle.name} has {found.ballots.size.with_noun("ballot")}, "
@@ -84,9 +84,10 @@ spec fn is_true(poll: Election, events: [Event], at: Int, bundle: Size, sealed: 
 // Whether a text with this bundle's SHA-256 has been read, and has its number of ballots and its
 // tally in every round that's over.
 pub spec fn is_borne_out(poll: Election, events: [Event], bundle: Size) -> Bool {
-  any papers.read(text, candidates) returned found {
+  any papers.read(text, candidates, read_by) returned found {
     election.fingerprint(text) == poll.bundles[bundle].sha256
       and candidates == poll.candidates
+      and read_by == poll.spelling
       and found.ballots.size == poll.bundles[bundle].ballots
       and every at in 0..events.size { is_true(poll, events, at, bundle, found) }
   }

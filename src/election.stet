@@ -5,6 +5,7 @@ import sha256
 import unicode
 import ./notation { key_of }
 import ./papers
+import ./spelling { Spelling, for_new_counts }
 import ./tally { Candidate }
 
 // Names go on the observers' sheet as they are, so none can hold a line break or an escape code.
@@ -26,12 +27,14 @@ pub const invalid_label = "(invalid)"
 pub data Bundle { name: Name, ballots: Size, sha256: Text }
 
 // `id` is drawn at random by `open`, so that two counts of the same ballots have different
-// elections. It's none in a count from before there were ids.
+// elections. It's none in a count from before there were ids. One from before `spelling` was saved
+// is strict.
 pub type Election {
   pub readonly candidates: List<Name>,
   pub readonly bundles: List<Bundle>,
   pub readonly cast: Size,
   pub readonly id: Text? = none,
+  pub readonly spelling: Spelling = :strict,
 }
   claim @bundles.size > 0
   claim @bundles.sum(bundle => bundle.ballots) == @cast
@@ -74,6 +77,7 @@ pub fn Election.new(
       and result.bundles == bundles
       and result.cast == cast
       and result.id == id
+      and result.spelling is :lenient
   }
 
   // No name on a ballot could mean two candidates, and no two bundles share a sealed file.
@@ -97,16 +101,18 @@ pub fn Election.new(
 
   found = bundles.sum(bundle => bundle.ballots)
   if found != cast { fail SetupError.miscounted(found, cast) }
-  Election { candidates, bundles, cast, id }
+  Election { candidates, bundles, cast, id, spelling: for_new_counts }
 }
 
 fn is_reserved(name: Str) -> Bool {
-  is_same_name(name, exhausted_label) or is_same_name(name, invalid_label)
+  [exhausted_label, invalid_label].any(label => for_new_counts.is_same_name(name, label))
 }
 
 spec fn are_different(names: [Name]) -> Bool {
   every at, name in names {
-    every earlier in 0..at { key_of(names[earlier]) != key_of(name) }
+    every earlier in 0..at {
+      key_of(names[earlier], for_new_counts) != key_of(name, for_new_counts)
+    }
   }
 }
 
@@ -117,23 +123,21 @@ fn first_repeat(names: [Name]) -> Name? {
   for at, name in names {
     invariant are_different(names[..at])
     invariant every done in names[..at] {
-      any key in seen { key.bytes == key_of(done) }
+      any key in seen { key.bytes == key_of(done, for_new_counts) }
     }
 
-    if not seen.add(unicode.name_key(name)) { return name }
+    if not seen.add(for_new_counts.key(name)) { return name }
   }
 
   none
 }
 
-pub fn is_same_name(a: Str, b: Str) -> Bool { unicode.name_key(a) == unicode.name_key(b) }
-
 pub fn Election.find_candidate(self, name: Str) -> Candidate? {
-  @candidates.find_where(candidate => is_same_name(candidate, name))
+  @candidates.find_where(candidate => @spelling.is_same_name(candidate, name))
 }
 
 pub fn Election.find_bundle(self, name: Str) -> Size? {
-  @bundles.find_where(bundle => is_same_name(bundle.name, name))
+  @bundles.find_where(bundle => @spelling.is_same_name(bundle.name, name))
 }
 
 // What sha256sum prints for a file, so that observers can compare a bundle with their own copy.

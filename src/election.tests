@@ -62,8 +62,12 @@ test "every spelling of a name means that candidate or bundle, and can't be anot
   for person, spellings in people {
     for written in spellings {
       expect poll.find_candidate(written) == person and poll.find_bundle(written) == person
-      expect papers.read(written, names).ballots == [:ranked([person])]
-      expect papers.read_one("{names[person]} > {written}", names) fails :repeated_name
+      expect papers.read(written, names, poll.spelling).ballots == [:ranked([person])]
+      expect papers.read_one(
+        "{names[person]} > {written}",
+        names,
+        poll.spelling,
+      ) fails :repeated_name
 
       both = [names[person], written]
       expect Election.new(both, [bundle("east", 0)], 0) fails SetupError.same_candidate(written)

@@ -12,6 +12,7 @@ import ./oversight
 import ./papers
 import ./problem { Problem }
 import ./sheet
+import ./spelling { for_new_counts }
 import ./store { Store }
 import ./teller
 import ./wording
@@ -23,14 +24,15 @@ claim before Count.post(_, ticket, counted) {
 }
 
 // A tally that can be counted was made from a text with the SHA-256 of its own bundle, for this
-// count's candidates in their order, by the readings now in force, and for those who are standing
-// in this round.
+// count's candidates in their order, by its own spelling and the readings now in force, and for
+// those who are standing in this round.
 claim before Count.post(state, ticket, counted) {
   if state.is_current(ticket) {
     poll = state.election
-    last papers.read(text, candidates) returned found
+    last papers.read(text, candidates, read_by) returned found
       and election.fingerprint(text) == poll.bundles[ticket.bundle].sha256
       and candidates == poll.candidates
+      and read_by == poll.spelling
       and counted.votes.size == candidates.size
       and counted.is_of(minutes.as_ruled(found, ticket.bundle, state.minutes), state.dropped)
   }
@@ -125,7 +127,7 @@ fn open_count(folder: Store, files: [cli.File], options: Open) {
     (whole, last) = file.text().cut_last('/')
     name = Name.of(last else whole)
       else fail Problem { message: "{file}: a bundle needs a printable name, with no outer spaces" }
-    found = papers.read(text, options.candidates)
+    found = papers.read(text, options.candidates, for_new_counts)
     for line in found.invalid_lines { warnings.add("{name}: {line}\n") }
 
     bundles.push(Bundle { name, ballots: found.ballots.size, sha256: election.fingerprint(text) })

@@ -2182,3 +2182,89 @@ test "an older count finds its bundles as it always did" with scenarios {
     )
   })
 }
+
+test "a new count reads each way of typing a name, and prints it as it was given" with scenarios {
+  with_bundles(() => {
+    write_file(
+      "east",
+      "YILMAZ\nYILMAZ > O’Neil\nyilmaz > Mary\u{a0}Lee\nAnn > ipek > Mary \t Lee\n"
+        + "\u{feff}# second box\nAnn > MaryLee\n\u{feff}Yılmaz\nÁnn\nAnn\n",
+    )
+    candidates = `-c Ann -c Yılmaz -c "O'Neil" -c "Mary Lee" -c İpek`
+    expect output_of("open count --cast 8 {candidates} east") == """
+      east: line 6 is invalid, as it names someone who isn't a candidate
+      east: line 8 is invalid, as it names someone who isn't a candidate
+      Sealed 8 ballots in 1 bundle. Round 1 is open.
+
+      """
+
+    expect tell("Pat", "yes").stdout == """
+
+      Round 1, bundle east: 8 ballots
+        Ann          2
+        Yılmaz       4
+        O'Neil       0
+        Mary Lee     0
+        İpek         0
+        (exhausted)  0
+        (invalid)    2
+        line 6 is invalid, as it names someone who isn't a candidate
+        line 8 is invalid, as it names someone who isn't a candidate
+      Post this tally? (yes, no or quit) Posted.
+      That was the last bundle of round 1. Its totals account for the 8 ballots cast.
+      Yılmaz is elected.
+
+      """
+
+    expect_refused("rule count east 6 --reads Ann", needs_only)
+    expect output_of("rule count east 6 --reads ann --only") == """
+      The chair rules that east line 6, "Ann > MaryLee", reads "Ann".
+      The count goes back to round 1.
+
+      """
+
+    expect output_of("sheet count").contains("Yılmaz is elected, with 4 of the 6 votes in play.\n")
+  })
+}
+
+test "open refuses a name that's only typed differently from another" with scenarios {
+  with_bundles(() => {
+    for file in ["batı", "bati"] { write_file(file, "Sila\n") }
+    expect_refused("open count --cast 1 -c Sıla -c Sila batı", "two candidates are named Sila")
+    expect_refused("open count --cast 2 -c Sıla batı bati", "two bundles are named bati")
+    expect_refused(
+      "open count --cast 1 -c (İNVALİD) batı",
+      "(İNVALİD) is reserved for a row of the sheet",
+    )
+  })
+}
+
+test "the chair's commands take each way of typing a name" with scenarios {
+  with_bundles(() => {
+    write_file("batı", "Sıla\nİpek\n")
+    _ = output_of("open count --cast 2 -c Sıla -c İpek batı")
+    expect_refused("reassign count BATI", "nobody is counting BATI")
+    expect output_of("challenge count BATI 1 --as Lee") == "Lee challenges batı line 1, \"Sıla\".\n"
+    expect output_of("rule count bati 1 --reads \u{feff}SILA>ipek")
+      == "The chair rules that batı line 1, \"Sıla\", reads \"Sıla > İpek\".\n"
+    pat = teller_at("Pat", 1, "batı")
+    pat.type_text("y\n")
+    expect_output(pat, "tied")
+    expect output_of("decide count --drop ipek") == "İpek is eliminated. Round 2 is open.\n"
+  })
+}
+
+test "a ruling takes a line with a byte-order mark just as the tally did" with scenarios {
+  with_bundles(() => {
+    write_file("all", "Ann\n\u{feff}# box\n\u{feff}\n\u{feff} Ann\n \u{feff}Ann\n")
+    _ = output_of("open count --cast 3 -c Ann -c Bo all")
+    _ = tell("Pat", "y")
+    for line in [2, 3] {
+      expect_refused("rule count all {line} --reads -", "all line {line} isn't a ballot")
+    }
+
+    expect output_of("rule count all 4 --reads Ann>Bo")
+      == "The chair rules that all line 4, \"Ann\", reads \"Ann > Bo\".\n"
+    expect output_of("rule count all 5 --reads Ann>Bo").ends_with("goes back to round 1.\n")
+  })
+}

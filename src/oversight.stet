@@ -141,7 +141,12 @@ pub fn rule(folder: Store, bundle: Str, line: Int, ranking: Str, said_only: Bool
   claim before Count.rule(found, place, _, _, given) {
     found.election.find_bundle(bundle) == place.bundle
       and place.line == line
-      and means(trimmed(ranking), given, found.election.candidates)
+      and means(
+        trimmed(ranking, found.election.spelling),
+        given,
+        found.election.candidates,
+        found.election.spelling,
+      )
   }
 
   claim if succeeds {
@@ -169,7 +174,7 @@ pub fn rule(folder: Store, bundle: Str, line: Int, ranking: Str, said_only: Bool
 }
 
 fn read_ranking(poll: Election, ranking: Str) -> Ballot {
-  reading = papers.read_one(ranking, poll.candidates) catch flaw {
+  reading = papers.read_one(ranking, poll.candidates, poll.spelling) catch flaw {
     fail Problem { message: "the ranking is invalid, as {flaw.message}" }
   }
 
@@ -183,12 +188,13 @@ fn find_paper(folder: Store, state: Count, bundle: Str, line: Int) -> Paper {
   poll = state.election
   place = Place { bundle: bundle_named(poll, bundle), line }
   text = folder.read_bundle(poll.bundles[place.bundle])
-  written = papers.ballot_line(text, line) else fail refusal(poll, place, "isn't a ballot")
-  sealed = (papers.read_one(written, poll.candidates) catch _ { Ballot.invalid })
+  written =
+    papers.ballot_line(text, line, poll.spelling) else fail refusal(poll, place, "isn't a ballot")
+  sealed = (papers.read_one(written, poll.candidates, poll.spelling) catch _ { Ballot.invalid })
     else panic("it's a ballot line")
   shown: Text = match minutes.reading_of(state.minutes, place) {
     some(reading) => wording.ranking(poll, reading)
-    none => written
+    none => poll.spelling.trim(written)
   }
 
   Paper { place, sealed, quoted: wording.quotation(shown) }

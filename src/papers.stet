@@ -1,8 +1,8 @@
 // Reads a bundle file, which has a line for each ballot paper, such as "Ann > Cy > Bo".
-import unicode
 import ./notation {
   ballot_lines, invalid_positions, is_as_written, is_ballot, is_valid, key_of, means, trimmed,
 }
+import ./spelling { Spelling }
 import ./tally { Ballot, Candidate }
 
 pub table Flaw  | message: Str {
@@ -33,46 +33,53 @@ pub fn can_be_ranked(name: Str) -> Bool {
   not name.has('>') and not name.starts_with("#") and name != blank_paper
 }
 
-pub fn read(text: Str, candidates: [Text]) -> Papers {
+pub fn read(text: Str, candidates: [Text], spelling: Spelling) -> Papers {
   // Each ballot line gives one ballot, which is what's written there.
-  claim result.ballots.size == ballot_lines(text.lines()).size
-  claim every at, line in ballot_lines(text.lines()) { means(line, result.ballots[at], candidates) }
+  claim result.ballots.size == ballot_lines(text.lines(), spelling).size
+  claim every at, line in ballot_lines(text.lines(), spelling) {
+    means(line, result.ballots[at], candidates, spelling)
+  }
 
   // Each ballot has the number of the line that it was read from.
   claim result.numbers.size == result.ballots.size
   claim every at, number in result.numbers {
     1 <= number <= text.lines().size
-      and means(trimmed(text.lines()[number - 1]), result.ballots[at], candidates)
+      and means(
+        trimmed(text.lines()[number - 1], spelling),
+        result.ballots[at],
+        candidates,
+        spelling,
+      )
       and every earlier in 0..at { result.numbers[earlier] < number }
   }
 
   // The lines that it points out are just those of the invalid ballots.
   claim result.invalid_lines.map(entry => entry.number - 1)
-    == invalid_positions(text.lines(), text.lines().size, candidates)
+    == invalid_positions(text.lines(), text.lines().size, candidates, spelling)
 
-  roll = Roll.new(candidates)
+  var roll = Roll.new(candidates, spelling)
   lines = text.lines()
   var papers = Papers {}
   for index, untrimmed in lines {
-    invariant papers.ballots.size == ballot_lines(lines[..index]).size
-    invariant every at, done in ballot_lines(lines[..index]) {
-      means(done, papers.ballots[at], candidates)
+    invariant papers.ballots.size == ballot_lines(lines[..index], spelling).size
+    invariant every at, done in ballot_lines(lines[..index], spelling) {
+      means(done, papers.ballots[at], candidates, spelling)
     }
 
     invariant papers.invalid_lines.map(entry => entry.number - 1)
-      == invalid_positions(lines, index, candidates)
+      == invalid_positions(lines, index, candidates, spelling)
 
-    line = unicode.trim(untrimmed)
-    prove line.bytes == trimmed(untrimmed)
-    prove ballot_lines(lines[..index + 1])
-      == ballot_lines(lines[..index]) + if is_ballot(line) { [line.bytes] } else { [] }
+    line = spelling.trim(untrimmed)
+    prove line.bytes == trimmed(untrimmed, spelling)
+    prove ballot_lines(lines[..index + 1], spelling)
+      == ballot_lines(lines[..index], spelling) + if is_ballot(line) { [line.bytes] } else { [] }
     if not has_ballot(line) { continue }
     ballot = Ballot.ranked(roll.read_ranking(line)) catch flaw {
       papers.invalid_lines.push(InvalidLine { number: index + 1, flaw })
       :invalid
     }
 
-    prove means(line, ballot, candidates)
+    prove means(line, ballot, candidates, spelling)
     papers.ballots.push(ballot)
     papers.numbers.push(index + 1)
   }
@@ -101,43 +108,55 @@ pub fn Papers.amend(edit self, line: Int, reading: Ballot) {
 
 // Reads what the chair says that a ballot is. Returns none unless that's one ballot line, and fails
 // with its flaw unless it's valid or blank.
-pub fn read_one(text: Str, candidates: [Text]) -> Ballot? {
-  claim if succeeds and result is some(ballot) { means(trimmed(text), ballot, candidates) }
+pub fn read_one(text: Str, candidates: [Text], spelling: Spelling) -> Ballot? {
+  claim if succeeds and result is some(ballot) {
+    means(trimmed(text, spelling), ballot, candidates, spelling)
+  }
 
-  line = unicode.trim(text)
+  line = spelling.trim(text)
   if not has_ballot(line) or line.has('\n') { return none }
-  Ballot.ranked(Roll.new(candidates).read_ranking(line)) catch :blank { Ballot.invalid }
+  var roll = Roll.new(candidates, spelling)
+  Ballot.ranked(roll.read_ranking(line)) catch :blank { Ballot.invalid }
 }
 
-// Returns a line without its outer spaces, or none unless it's a ballot. The first is number 1.
-pub fn ballot_line(text: Str, number: Int) -> Str? {
+// Returns a line, untrimmed, or none unless it's a ballot. The first is number 1.
+pub fn ballot_line(text: Str, number: Int, spelling: Spelling) -> Str? {
   lines = text.lines()
   if not 1 <= number <= lines.size { return none }
-  line = unicode.trim(lines[number - 1])
-  if has_ballot(line) { line } else { none }
+  line = lines[number - 1]
+  if has_ballot(spelling.trim(line)) { line } else { none }
 }
 
 fn has_ballot(line: Str) -> Bool { not line.is_empty() and not line.starts_with("#") }
 
-// The candidates, by the keys of their names.
-type Roll { by_key: Map<Text, Candidate>, names: ProofOnly<List<Text>> }
+// The candidates, by the keys of their names. A key is slow to work out, and a bundle repeats the
+// same few names, so `known_keys` has the key of each that has been read.
+type Roll {
+  by_key: Map<Text, Candidate>,
+  known_keys: Map<Text, Text> = Map(),
+  spelling: Spelling,
+  names: ProofOnly<List<Text>>,
+}
   claim every name in @names {
-    any key, _ in @by_key { key.bytes == key_of(name) }
+    any key, _ in @by_key { key.bytes == key_of(name, @spelling) }
   }
-  claim every key, at in @by_key { at < @names.size and key.bytes == key_of(@names[at]) }
+  claim every key, at in @by_key {
+    at < @names.size and key.bytes == key_of(@names[at], @spelling)
+  }
+  claim every name, key in @known_keys { key.bytes == key_of(name, @spelling) }
 
-fn Roll.new(names: [Text]) -> Roll {
-  claim result.names == names
+fn Roll.new(names: [Text], spelling: Spelling) -> Roll {
+  claim result.names == names and result.spelling == spelling
 
   var by_key = Map<Text, Candidate>()
-  for candidate, name in names { by_key[unicode.name_key(name)] = candidate }
+  for candidate, name in names { by_key[spelling.key(name)] = candidate }
 
-  Roll { by_key, names: proof_only(names) }
+  Roll { by_key, spelling, names: proof_only(names) }
 }
 
-fn Roll.read_ranking(self, line: Str) -> List<Candidate> {
-  claim succeeds == is_valid(line, @names)
-  claim if succeeds { is_as_written(result, line, @names) }
+fn Roll.read_ranking(edit self, line: Str) -> List<Candidate> {
+  claim succeeds == is_valid(line, @names, @spelling)
+  claim if succeeds { is_as_written(result, line, @names, @spelling) }
 
   if line == blank_paper { fail Flaw.blank }
   spec written = line.parts('>')
@@ -146,22 +165,24 @@ fn Roll.read_ranking(self, line: Str) -> List<Candidate> {
     invariant choices.size <= written.size and _rest.remaining() == written[choices.size..]
     invariant every rank, chosen in choices {
       chosen < @names.size
-        and key_of(@names[chosen]) == key_of(written[rank])
-        and key_of(written[rank]).size > 0
+        and key_of(@names[chosen], @spelling) == key_of(written[rank], @spelling)
+        and key_of(written[rank], @spelling).size > 0
     }
 
     invariant every rank, chosen in choices {
       every known, at in @by_key {
-        if known.bytes == key_of(written[rank]) { at == chosen }
+        if known.bytes == key_of(written[rank], @spelling) { at == chosen }
       }
     }
 
     invariant every rank in 0..choices.size {
-      every higher in 0..rank { key_of(written[higher]) != key_of(written[rank]) }
+      every higher in 0..rank {
+        key_of(written[higher], @spelling) != key_of(written[rank], @spelling)
+      }
     }
 
-    key = unicode.name_key(name)
-    prove key.bytes == key_of(written[choices.size])
+    key = @known_keys.get_or_insert_by(name, () => @spelling.key(name))
+    prove key.bytes == key_of(written[choices.size], @spelling)
     if key.is_empty() { fail Flaw.skipped_rank }
     choice = @by_key.get(key) else fail Flaw.unknown_name
     if choices.has(choice) { fail Flaw.repeated_name }

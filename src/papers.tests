@@ -1,17 +1,20 @@
 const names: List<Text> = ["Ann", "Bo Li", "Zoë"]
 
 test "case, spaces and how an accent was typed don't matter" {
-  expect read("ann>BO LI\n  Zoe\u{308} >\tAnn ", names)
+  spelling = each(Spelling.all)
+  expect read("ann>BO LI\n  Zoe\u{308} >\tAnn ", names, spelling)
     == Papers { ballots: [:ranked([0, 1]), :ranked([2, 0])], numbers: [1, 2] }
 }
 
 test "comments, empty lines and a Windows editor's marks aren't ballots" {
-  expect read("\u{feff}# Block A\r\n\r\nAnn\r\n  \r\n", names)
+  spelling = each(Spelling.all)
+  expect read("\u{feff}# Block A\r\n\r\nAnn\r\n  \r\n", names, spelling)
     == Papers { ballots: [:ranked([0])], numbers: [3] }
-  expect read("", names) == Papers {}
+  expect read("", names, spelling) == Papers {}
 }
 
 test "a flawed paper is an invalid ballot, and its line is noted" {
+  spelling = each(Spelling.all)
   (line, flaw) = each(
     ("-", Flaw.blank),
     ("Ann > > Zoë", Flaw.skipped_rank),
@@ -20,7 +23,7 @@ test "a flawed paper is an invalid ballot, and its line is noted" {
     ("Ann, Zoë", Flaw.unknown_name),
     ("Ann > Zoë > ann", Flaw.repeated_name),
   )
-  expect read("# Block A\n{line}\nZoë\n", names) == Papers {
+  expect read("# Block A\n{line}\nZoë\n", names, spelling) == Papers {
     ballots: [:invalid, :ranked([2])],
     numbers: [2, 3],
     invalid_lines: [InvalidLine { number: 2, flaw }],
@@ -28,13 +31,15 @@ test "a flawed paper is an invalid ballot, and its line is noted" {
 }
 
 test "whatever is written on a line, it's one ballot" (scribbles: List<Text>) {
+  spelling = each(Spelling.all)
   text = scribbles.map(scribble => "Ann{scribble.replace("\n", " ")}\n").join("")
-  papers = read(text, names)
+  papers = read(text, names, spelling)
   expect papers.ballots.size == scribbles.size
   expect papers.invalid_lines.size == papers.ballots.count(ballot => ballot is :invalid)
 }
 
 test "every line of up to four words is read as NOTES.md says" {
+  spelling = each(Spelling.all)
   words: List<(Text, Candidate?)> = [
     ("Ann", 0),
     ("ANN", 0),
@@ -57,26 +62,32 @@ test "every line of up to four words is read as NOTES.md says" {
     [:invalid]
   }
 
-  expect read(line, names).ballots == expected
+  expect read(line, names, spelling).ballots == expected
 }
 
 test "amending a ballot is like retyping its line" {
+  spelling = each(Spelling.all)
   var lines: List<Text> = ["# Block A", "Di", "", "Ann", "Ann > Ann", "-"]
-  var papers = read(lines.join("\n"), names)
+  var papers = read(lines.join("\n"), names, spelling)
   for _ in 0..2 {
     (number, typed) = (each(2, 4, 5, 6), each("-", "zoë>ann"))
-    papers.amend(number, read_one(typed, names) else panic("it's a ballot line"))
+    papers.amend(number, read_one(typed, names, spelling) else panic("it's a ballot line"))
     lines[number - 1] = typed
-    expect papers == read(lines.join("\n"), names)
+    expect papers == read(lines.join("\n"), names, spelling)
   }
 }
 
 test "a reading is one valid or blank ballot line" {
-  expect read_one(" bo li>ANN ", names) == :ranked([1, 0]) and read_one(" - ", names) == :invalid
-  for text in ["", " ", "# Ann", "Ann\n> Zoë", "Ann\nZoë"] { expect read_one(text, names) is none }
-  expect read_one("Ann >", names) fails :skipped_rank
-  expect read_one("Ann > -", names) fails :unknown_name
-  expect read_one("Ann > ann", names) fails :repeated_name
+  spelling = each(Spelling.all)
+  expect read_one(" bo li>ANN ", names, spelling) == :ranked([1, 0])
+    and read_one(" - ", names, spelling) == :invalid
+  for text in ["", " ", "# Ann", "Ann\n> Zoë", "Ann\nZoë"] {
+    expect read_one(text, names, spelling) is none
+  }
+
+  expect read_one("Ann >", names, spelling) fails :skipped_rank
+  expect read_one("Ann > -", names, spelling) fails :unknown_name
+  expect read_one("Ann > ann", names, spelling) fails :repeated_name
 }
 
 test "files that are joined read as they would without their byte-order marks" {
@@ -87,5 +98,5 @@ test "files that are joined read as they would without their byte-order marks" {
     unmarked.add(file)
   }
 
-  expect read(joined, names) == read(unmarked, names)
+  expect read(joined, names, :lenient) == read(unmarked, names, :lenient)
 }

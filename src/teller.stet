@@ -113,7 +113,7 @@ fn Teller.count_bundle(edit self, hold: Hold) -> Answer {
   ticket = hold.ticket
   poll = state.election
   bundle = poll.bundles[ticket.bundle]
-  sealed = papers.read(@folder.read_bundle(bundle), poll.candidates)
+  sealed = papers.read(@folder.read_bundle(bundle), poll.candidates, poll.spelling)
   found = minutes.apply_all(state.minutes, ticket.bundle, sealed)
   counted = Tally.of(found.ballots, poll.candidates.size, state.dropped)
 
