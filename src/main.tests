@@ -2268,3 +2268,19 @@ test "a ruling takes a line with a byte-order mark just as the tally did" with s
     expect output_of("rule count all 5 --reads Ann>Bo").ends_with("goes back to round 1.\n")
   })
 }
+
+fn expect_repeat_is_refused(command: Str, option: Str) {
+  saved = read_file("count/count.json")
+  shown = run_command(command)
+  expect shown.exit_code == 2 and shown.stdout == ""
+  expect shown.stderr.contains("{option} was given twice")
+  expect read_file("count/count.json") == saved
+}
+
+test "the chair can't drop two candidates, or give two readings, in one command" with scenarios {
+  with_tie(() => {
+    reach_tie()
+    expect_repeat_is_refused("decide count --drop Cy --drop Bo", "--drop")
+    expect_repeat_is_refused("rule count all 4 --reads Cy>Bo --reads Bo>Cy", "--reads")
+  })
+}
