@@ -2284,3 +2284,44 @@ test "the chair can't drop two candidates, or give two readings, in one command"
     expect_repeat_is_refused("rule count all 4 --reads Cy>Bo --reads Bo>Cy", "--reads")
   })
 }
+
+// Every option but -c, each with a value and the rest of a good command line.
+const single_options: List<(Text, Text, Text)> = [
+  ("open other -c Ann all", "--cast", "7"),
+  ("tell count", "--as", "Pat"),
+  ("decide count", "--drop", "Bo"),
+  ("challenge count all 1", "--as", "Lee"),
+  ("rule count all 1", "--reads", "Bo>Cy"),
+  ("rule count all 1 --reads Bo", "--only", ""),
+  ("rule count all 1", "--stands", ""),
+]
+
+// The first word of each row of a command's help, leaving out -c and -h.
+fn listed_in_help(command: Str) -> List<Text> {
+  help = output_of("{command} --help")
+  rows = help.lines().filter(line => line.starts_with("  "))
+  rows.map(row => "{row.trim().cut(' ').0}").filter(word => word != "-c," and word != "-h,")
+}
+
+test "no option but -c can be repeated, even with the same value" with scenarios {
+  with_tie(() => {
+    expect listed_in_help("").flat_map(command => listed_in_help(command))
+      == single_options.map(entry => entry.1)
+
+    for (command, option, value) in single_options {
+      forms: List<Text> = if value == "" {
+        [option]
+      } else {
+        ["{option} {value}", "{option}={value}"]
+      }
+
+      for first in forms {
+        for second in forms {
+          expect_repeat_is_refused("{command} {first} {second}", option)
+        }
+      }
+    }
+
+    _ = output_of("open other --cast 7 -c Ann --candidate Bo -c Cy --candidate=Di all")
+  })
+}
