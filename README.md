@@ -50,7 +50,7 @@ Here it ends with:
 | The chair rejects the challenge | `tellers rule chair east 4 --stands` |
 | A teller's process has died | Nothing. Their bundle goes to the next teller who is free |
 
-A command exits with 1 if it's refused or fails, and with 2 for a mistake on its command line. NOTES.md has the finer rules.
+A command exits with 1 if it's refused or fails, and with 2 for a mistake on its command line, such as repeating any option but `-c` or `--candidate`. NOTES.md has the finer rules.
 
 Tellers with different logins all need to be able to write the folder and its files. So before you open the count, give its folder a group that they share:
 

@@ -179,8 +179,23 @@ fn run(command: Command) {
   }
 }
 
+// Only -c, or --candidate, may be repeated. cli's own `reject_repeats` would let a flag through.
+fn read_command() -> Command {
+  var seen = Set<Text>()
+  for word in Env.args() {
+    // Until this, cli takes no word that begins with two dashes as a value or an operand.
+    if word == "--" { break }
+    option = if word == "-h" { "--help" } else { word.cut('=').0 }
+    if option.starts_with("--") and option != "--candidate" and not seen.add(option) {
+      fail cli.invalid("tellers", "{system.unquoted_line(option)} was given twice")
+    }
+  }
+
+  cli.read<Command>("tellers")
+}
+
 fn main() -> u8 {
-  command = cli.read<Command>("tellers") catch e { return cli.report(e) }
+  command = read_command() catch e { return cli.report(e) }
   run(command) catch e {
     message: Text = match e {
       Problem(found) => found.message

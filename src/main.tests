@@ -2322,6 +2322,13 @@ test "no option but -c can be repeated, even with the same value" with scenarios
       }
     }
 
+    expect_repeat_is_refused("status -h --help", "--help")
     _ = output_of("open other --cast 7 -c Ann --candidate Bo -c Cy --candidate=Di all")
+  })
+}
+
+test "a bundle that's named like an option isn't a repeat of it" with scenarios {
+  with_count(() => {
+    expect_refused("rule count --stands -- --stands 1", "no bundle is named --stands")
   })
 }
