@@ -165,7 +165,7 @@ Each time a sheet is printed, its tallies are compared with a recount. It's prov
 - That the sheet has everything in the order that it happened, keeps the rounds that were set aside, and begins with the whole of every earlier one. It's compared with a clerk's record, under random challenges, rulings, takings back and answers.
 - How a ballot is quoted, the prompt's invalid lines after a ruling, and when a teller is again offered a bundle that they said no to.
 - Which fault `sheet` reports when there are several, and that it waits for nobody.
-- That what was typed before a tally appeared can't confirm it. That's tried at a real terminal.
+- That what was typed before a tally appeared can't confirm it, and that a teller whose process is paused is still asked. Those are tried at a real terminal.
 - That a count runs to its end with the right result. It's compared with a count by hand, under random orders of claims, posts and reassignments.
 - Locking, surviving a crash, waking and taking over from a teller who has gone. They're tested with simulated races, kills and power cuts, and with real processes and signals.
 - That a save goes to the folder that was read, and what a teller says when their count is removed or replaced. The folder is swapped before each of a teller's file operations in turn.

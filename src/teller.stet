@@ -180,15 +180,16 @@ fn discard_typed_ahead() -> Input {
   discard_typed_lines()
 }
 
-// The time limit has to be long enough for a busy machine to begin the read, and short enough that
-// nobody notices.
+// The time limit is short enough that nobody notices. If a pause uses it up before the read begins,
+// the read is canceled without looking at what was typed, so it has to be tried again.
 fn discard_typed_lines() -> Input {
   loop {
-    typed = tasks.limit_waits(
-      50ms,
-      () => io.read_stdin_chunk(),
-    ) catch io.Error { reason: :busy, .. } {
-      return :open
+    typed = tasks.limit_waits(50ms, () => io.read_stdin_chunk()) catch failure {
+      match failure.reason {
+        :busy => return :open
+        :canceled if not tasks.is_canceled() => continue
+        else => fail failure
+      }
     }
 
     if typed is none { return :ended }
