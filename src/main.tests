@@ -2332,3 +2332,9 @@ test "a bundle that's named like an option isn't a repeat of it" with scenarios 
     expect_refused("rule count --stands -- --stands 1", "no bundle is named --stands")
   })
 }
+
+test "a folder's path can end in /." with scenarios {
+  with_finished_count(() => {
+    expect run_command("status count/.") == CommandResult { stdout: "Bo is elected.\n" }
+  })
+}
