@@ -2338,3 +2338,47 @@ test "a folder's path can end in /." with scenarios {
     expect run_command("status count/.") == CommandResult { stdout: "Bo is elected.\n" }
   })
 }
+
+// Every command in turn, from before the folder exists. The second `open` is refused.
+const whole_meeting: List<(Text, Text)> = [
+  ("status", ""),
+  ("sheet", ""),
+  ("open", "--cast 7 -c Ann -c Bo -c Cy all"),
+  ("open", "--cast 7 -c Ann all"),
+  ("challenge", "all 1 --as Lee"),
+  ("rule", "all 1 --stands"),
+  ("tell", "--as Pat"),
+  ("decide", "--drop Bo"),
+  ("reassign", "all"),
+  ("undecide", ""),
+  ("rule", "all 7 --reads Cy>Bo"),
+  ("status", ""),
+  ("sheet", ""),
+]
+
+fn hold_meeting(folder: Str) -> List<(Int?, Text, Text)> {
+  var runs = List<HostProcess>()
+  for (command, rest) in whole_meeting {
+    process = start_command("{command} {folder} {rest}")
+    process.type_text("y\n")
+    wait(1s)
+    runs.push(process)
+  }
+
+  shown = runs.map(process => (process.exit_code(), process.stdout(), process.stderr()))
+  for process in runs { process.signal(:kill) }
+  shown
+}
+
+test "every command does just the same, however many times its folder ends in /." with scenarios {
+  with_tie(() => {
+    expect Set.of(whole_meeting.map(step => step.0)) == Set.of(listed_in_help(""))
+    folder = each("count", "./count", "count/inner", "box/../count")
+    remove_folder()
+    plain = hold_meeting(folder)
+    expect plain.count(shown => shown.0 == 0) == 9
+
+    remove_folder()
+    expect hold_meeting(folder + each("/.", "/./.", "//.", "/.//.")) == plain
+  })
+}
