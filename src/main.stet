@@ -161,21 +161,21 @@ fn run(command: Command) {
   }
 
   match command {
-    :open(folder, files, options) => open_count(Store.new(folder.path()), files, options)
-    :tell(folder, options) => teller.work(Store.new(folder.path()), options.name)
-    :status(folder) => io.write_stdout(oversight.status(Store.new(folder.path())))
+    :open(folder, files, options) => open_count(Store.new(folder.setting()), files, options)
+    :tell(folder, options) => teller.work(Store.new(folder.setting()), options.name)
+    :status(folder) => io.write_stdout(oversight.status(Store.new(folder.setting())))
     :reassign(folder, bundle) =>
-      io.write_stdout(oversight.reassign(Store.new(folder.path()), bundle))
+      io.write_stdout(oversight.reassign(Store.new(folder.setting()), bundle))
     :decide(folder, ruling) =>
-      io.write_stdout(oversight.decide(Store.new(folder.path()), ruling.loser))
-    :undecide(folder) => io.write_stdout(oversight.undecide(Store.new(folder.path())))
+      io.write_stdout(oversight.decide(Store.new(folder.setting()), ruling.loser))
+    :undecide(folder) => io.write_stdout(oversight.undecide(Store.new(folder.setting())))
     :challenge(folder, bundle, line, options) =>
-      io.write_stdout(oversight.challenge(Store.new(folder.path()), bundle, line, options.name))
+      io.write_stdout(oversight.challenge(Store.new(folder.setting()), bundle, line, options.name))
     :rule(folder, bundle, line, Rule { reads: some(ranking), only, .. }) =>
-      io.write_stdout(oversight.rule(Store.new(folder.path()), bundle, line, ranking, only))
+      io.write_stdout(oversight.rule(Store.new(folder.setting()), bundle, line, ranking, only))
     :rule(folder, bundle, line, _) =>
-      io.write_stdout(oversight.let_stand(Store.new(folder.path()), bundle, line))
-    :sheet(folder) => print_sheet(Store.new(folder.path()))
+      io.write_stdout(oversight.let_stand(Store.new(folder.setting()), bundle, line))
+    :sheet(folder) => print_sheet(Store.new(folder.setting()))
   }
 }
 

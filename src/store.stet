@@ -5,7 +5,7 @@
 //     sealed/      a copy of each bundle, which never changes
 import io
 import json
-import system { Disk }
+import system { Disk, Setting }
 import ./changes { Changes }
 import ./count { Count, Ticket }
 import ./election { Bundle, Election }
@@ -13,7 +13,17 @@ import ./problem { Problem }
 
 pub type Store { top: Path }
 
-pub fn Store.new(top: Path) -> Store { Store { top } }
+pub fn Store.new(top: Setting) -> Store { Store { top: "{without_final_dots(top)}" } }
+
+// Turns chair/. into chair. In a Path, /./ has a meaning of its own, and can't come last.
+fn without_final_dots(folder: Setting) -> Setting {
+  if not folder.ends_with("/.") { return folder }
+  parts = folder.split_settings("/")
+  last = parts.find_last_where(part => part != "." and part != "") else return "{parts[0]}/"
+  var kept = parts[0]
+  for part in parts[1..last + 1] { kept = "{kept}/{part}" }
+  kept
+}
 
 const count_file = "count.json"
 const claims_file = "claims.lock"
