@@ -32,9 +32,9 @@ None.
 - Every tie for last place goes to the chair of the meeting, even at no votes or between the last two. The chair drops one of the tied candidates, and the next round is counted.
 - Anyone who may write to the count's folder may act as a teller or as the chair. Names are taken on trust.
 - An i is the same with or without its dot even if it has an accent too, though that accent counts.
-- Several byte-order marks at the start of a line, or of a RANKING, are ignored like one. A mark anywhere else counts, even after a leading space or at the start of a name that's given to `open`.
+- Several byte-order marks at the start of a line, or of a RANKING, are ignored like one. A mark anywhere else counts, even after a leading space.
 - `reassign` repeats a bundle's name as it was typed in that command.
-- A candidate's name can't contain `>`, begin with `#` or be `-`, and no name can have control characters. `open` also refuses a candidate named `(invalid)` or `(exhausted)`, in any spelling, though an older count that has one still works.
+- A candidate's name can't contain `>`, begin with `#` or a byte-order mark, or be `-`, and no name can have control characters. `open` also refuses a candidate named `(invalid)` or `(exhausted)`, in any spelling, though an older count that has one still works.
 - A bundle is known by its file's name, so two can't share one. A bundle may be empty.
 - `open` copies the bundles into the count's folder, and later edits to the originals change nothing. It lists each invalid ballot, and so does the teller's prompt in round 1.
 - `open` refuses a folder that already has a count, or in which it would overwrite a different file: a sealed/NAME that isn't that bundle, or a claims.lock that isn't empty.

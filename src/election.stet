@@ -44,6 +44,7 @@ pub Election is Json
 
 pub type SetupError =
   | unusable_candidate(Name)
+  | marked_candidate(Name)
   | reserved_name(Name)
   | same_candidate(Name)
   | no_bundles
@@ -55,6 +56,8 @@ pub SetupError is Shown {
     match self {
       :unusable_candidate(name) =>
         "{name} can't be written on a ballot, where >, a leading # and a lone - have meanings"
+      :marked_candidate(name) =>
+        "{name} can't be written on a ballot, as it begins with a byte-order mark"
       :reserved_name(name) => "{name} is reserved for a row of the sheet"
       :same_candidate(name) => "two candidates are named {name}"
       :no_bundles => "there are no bundles"
@@ -87,6 +90,10 @@ pub fn Election.new(
 
   if candidates.first_where(name => not papers.can_be_ranked(name)) is some(name) {
     fail SetupError.unusable_candidate(name)
+  }
+
+  if candidates.first_where(name => for_new_counts.trim(name) != name) is some(name) {
+    fail SetupError.marked_candidate(name)
   }
 
   if candidates.first_where(name => is_reserved(name)) is some(name) {

@@ -79,3 +79,9 @@ test "every spelling of a name means that candidate or bundle, and can't be anot
     }
   }
 }
+
+test "a candidate's name can't begin with a byte-order mark, or their votes could go to another" {
+  expect Election.new(["Ann", "\u{feff}Ann"], [bundle("east", 0)], 0) fails :marked_candidate(
+    "\u{feff}Ann"
+  )
+}
