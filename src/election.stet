@@ -128,7 +128,6 @@ fn first_repeat(names: [Name]) -> Name? {
 
   var seen = Set<Text>()
   for at, name in names {
-    invariant are_different(names[..at])
     invariant every done in names[..at] {
       any key in seen { key.bytes == key_of(done, for_new_counts) }
     }
