@@ -33,7 +33,6 @@ None.
 - Anyone who may write to the count's folder may act as a teller or as the chair. Names are taken on trust.
 - An i is the same with or without its dot even if it has an accent too, though that accent counts.
 - Several byte-order marks at the start of a line, or of a RANKING, are ignored like one. A mark anywhere else counts, even after a leading space.
-- `reassign` repeats a bundle's name as it was typed in that command.
 - A candidate's name can't contain `>`, begin with `#` or a byte-order mark, or be `-`, and no name can have control characters. `open` also refuses a candidate named `(invalid)` or `(exhausted)`, in any spelling, though an older count that has one still works.
 - A bundle is known by its file's name, so two can't share one. A bundle may be empty.
 - `open` copies the bundles into the count's folder, and later edits to the originals change nothing. It lists each invalid ballot, and so does the teller's prompt in round 1.

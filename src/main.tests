@@ -2175,7 +2175,7 @@ test "an older count is ruled on and recounted as it was first read" with scenar
 test "an older count finds its bundles as it always did" with scenarios {
   with_old_spelling(() => {
     forge(`"east"`, `"batı"`)
-    expect_refused("reassign count Batı", "nobody is counting Batı")
+    expect_refused("reassign count Batı", "nobody is counting batı")
     expect_refused(
       each("reassign count BATI", "challenge count BATI 1 --as Lee", "rule count BATI 1 --reads -"),
       "no bundle is named BATI",
@@ -2243,10 +2243,12 @@ test "the chair's commands take each way of typing a name" with scenarios {
   with_bundles(() => {
     write_file("batı", "Sıla\nİpek\n")
     _ = output_of("open count --cast 2 -c Sıla -c İpek batı")
-    expect_refused("reassign count BATI", "nobody is counting BATI")
+    expect_refused("reassign count BATI", "nobody is counting batı")
     expect output_of("challenge count BATI 1 --as Lee") == "Lee challenges batı line 1, \"Sıla\".\n"
     expect output_of("rule count bati 1 --reads \u{feff}SILA>ipek")
       == "The chair rules that batı line 1, \"Sıla\", reads \"Sıla > İpek\".\n"
+    _ = teller_at("Sam", 1, "batı")
+    expect output_of("reassign count BATI").starts_with("Sam's claim on batı is void.")
     pat = teller_at("Pat", 1, "batı")
     pat.type_text("y\n")
     expect_output(pat, "tied")

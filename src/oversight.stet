@@ -49,10 +49,11 @@ pub fn reassign(folder: Store, name: Str) -> Text {
 
   folder.update((edit state) => {
     bundle = bundle_named(state.election, name)
+    shown = state.election.bundles[bundle].name
     :claimed(ticket) = copy state.slots[bundle]
-      else fail Problem { message: "nobody is counting {name}" }
+      else fail Problem { message: "nobody is counting {shown}" }
     _ = state.release(ticket, :reassigned)
-    "{ticket.teller}'s claim on {name} is void. The bundle is waiting for a teller.\n"
+    "{ticket.teller}'s claim on {shown} is void. The bundle is waiting for a teller.\n"
   })
 }
 
