@@ -100,6 +100,14 @@ Before it prints anything, `sheet` checks each sealed bundle, and recounts it fo
 
 A forger who rewrites the bundles too is only caught by an earlier sheet's SHA-256s. The recount also takes count.json's word for the candidates, the list of bundles, whether names match by the old rules, the challenges and rulings, with what they quote, and the tellers' names. A forger who changes those, and puts in the tallies that follow, is likewise only caught by an earlier sheet. So print one as the count opens and after each ruling, and keep them. Every later sheet has to begin with just the same text.
 
+## Limits
+- Restoring a backup of count.json silently undoes all that came after it.
+- If claims.lock is deleted, `tell` and `status` stop working. To mend that, stop the tellers, and put an empty file in its place.
+- Anyone who can read the folder can hold its lock, and so stall the count.
+- A command whose output can't be written exits with 1, though its change is saved. So look at `status` before you run it again.
+- A false tally in count.json blocks the sheet for good, even once its round is set aside.
+- If a teller says no after their bundle has been reassigned, the no isn't recorded.
+
 ## How the processes cooperate
 The whole state is in count.json, which is changed under a lock on the folder, and replaced by a synced rename. A claim is a numbered ticket there. Its teller also locks that byte of claims.lock, which the kernel releases however the process ends, so no claim depends on a timeout. Tellers who are waiting sleep on inotify.
 
