@@ -601,14 +601,21 @@ test "a sealed bundle isn't counted in place of another of the same size" with s
 // README.md's example, as an earlier version saved it once Pat had finished the count.
 const finished: Str = embed "golden/finished.json"
 
-fn with_finished_count(scene: fn()) {
+// `sealed` has the name and the text of each of the count's bundles.
+fn with_saved_count(saved: Str, sealed: [(Str, Str)], scene: fn()) {
   with_bundles(() => {
-    write_file("count/count.json", finished)
+    write_file("count/count.json", saved)
     write_file("count/claims.lock", "")
-    write_file("count/sealed/east", east)
-    write_file("count/sealed/west", west.trim_prefix("# West block\n"))
+    for (name, text) in sealed { write_file("count/sealed/{name}", text) }
     scene()
   })
+}
+
+// The saved counts' copy of west has no comment.
+const plain_west = "Ann > Cy\nAnn\nAnn\nBo\nBo\nBo > Cy\nCy\n"
+
+fn with_finished_count(scene: fn()) {
+  with_saved_count(finished, [("east", east), ("west", plain_west)], scene)
 }
 
 test "the sheet of README.md's example elects Bo" with scenarios {
@@ -1039,14 +1046,11 @@ test "no label in a round's totals can be taken by another candidate, in any cas
 }
 
 test "a count that an earlier version opened with a reserved name can be finished" with scenarios {
-  with_bundles(() => {
-    ballots = "(invalid)\n(Invalid)\nAnn\n-\n"
-    saved = `{"election":{"candidates":["Ann","(invalid)"],"bundles":[{"name":"all","ballots":4,`
-      + `"sha256":"HASH"}],"cast":4},"rounds":[],"dropped":[],"slots":["waiting"],`
-      + `"tickets_issued":0,"lapsed":[]}`
-    write_file("count/count.json", saved.replace("HASH", election.fingerprint(ballots)))
-    write_file("count/claims.lock", "")
-    write_file("count/sealed/all", ballots)
+  ballots = "(invalid)\n(Invalid)\nAnn\n-\n"
+  saved = `{"election":{"candidates":["Ann","(invalid)"],"bundles":[{"name":"all","ballots":4,`
+    + `"sha256":"HASH"}],"cast":4},"rounds":[],"dropped":[],"slots":["waiting"],`
+    + `"tickets_issued":0,"lapsed":[]}`
+  with_saved_count(saved.replace("HASH", election.fingerprint(ballots)), [("all", ballots)], () => {
     expect tell("Pat", "y").exit_code == 0
     expect run_command("sheet count").stdout
       .ends_with("(invalid) is elected, with 2 of the 3 votes in play.\n")
@@ -1232,11 +1236,8 @@ const ann_elected: Str = embed "golden/ann-elected.json"
 const mistyped: Str = embed "golden/mistyped.json"
 
 test "a ruling reopens a count that's over, and changes its winner" with scenarios {
-  with_bundles(() => {
-    write_file("count/count.json", ann_elected)
-    write_file("count/claims.lock", "")
-    write_file("count/sealed/east", "Ann > Bo\nAnn\nBo > Ann\nCy > Ann\nCy > Bo > Ann\n-\n")
-    write_file("count/sealed/west", "Ann > Cy\nAnn\nAnn\nBo\nBo\nBo > Cy\nCy\n")
+  sealed_east = "Ann > Bo\nAnn\nBo > Ann\nCy > Ann\nCy > Bo > Ann\n-\n"
+  with_saved_count(ann_elected, [("east", sealed_east), ("west", plain_west)], () => {
     expect output_of("rule count EAST 4 --reads cy>bo") == """
       The chair rules that east line 4, "Cy > Ann", reads "Cy > Bo".
       The count goes back to round 2.
@@ -1323,15 +1324,12 @@ test "a ruling reopens a count that's over, and changes its winner" with scenari
 }
 
 test "a ruling on a mistyped ballot abandons the open round" with scenarios {
-  with_bundles(() => {
-    write_file("count/count.json", mistyped)
-    write_file("count/claims.lock", "")
-    write_file(
-      "count/sealed/east",
-      "# east door\nAnn > Bo\nBo > Ann\n  Cy > Boo\nCy > Bo > Ann\nAnn\n",
-    )
-    write_file("count/sealed/west", "Ann > Cy\nAnn\nAnn\nBo\nBo\nBo > Cy\nCy\n")
-    write_file("count/sealed/post", "Ann\nBo\n")
+  sealed: List<(Str, Str)> = [
+    ("east", "# east door\nAnn > Bo\nBo > Ann\n  Cy > Boo\nCy > Bo > Ann\nAnn\n"),
+    ("west", plain_west),
+    ("post", "Ann\nBo\n"),
+  ]
+  with_saved_count(mistyped, sealed, () => {
     expect output_of("challenge count east 4 --as Sam")
       == "Sam challenges east line 4, \"Cy > Boo\".\n"
     expect_refused(
@@ -1766,13 +1764,11 @@ const no_ruling = "no tie ruling to take back"
 const too_late = "the count is over, so its tie rulings can't be taken back"
 
 fn with_wrong_ruling(scene: fn()) {
-  with_bundles(() => {
-    write_file("count/count.json", wrong_ruling)
-    write_file("count/claims.lock", "")
-    write_file("count/sealed/east", "Ann > Bo\nAnn\nBo > Cy\nCy > Bo\nCy > Bo > Ann\n-\n")
-    write_file("count/sealed/west", "Ann > Cy\nAnn\nAnn\nBo\nBo > Ann\nCy > Bo\n")
-    scene()
-  })
+  sealed: List<(Str, Str)> = [
+    ("east", "Ann > Bo\nAnn\nBo > Cy\nCy > Bo\nCy > Bo > Ann\n-\n"),
+    ("west", "Ann > Cy\nAnn\nAnn\nBo\nBo > Ann\nCy > Bo\n"),
+  ]
+  with_saved_count(wrong_ruling, sealed, scene)
 }
 
 test "the chair takes back a tie ruling, and drops the other candidate" with scenarios {
@@ -1855,17 +1851,11 @@ test "the chair takes back a tie ruling, and drops the other candidate" with sce
 
 test "tie rulings are taken back latest first, past other rounds and an open challenge"
     with scenarios {
-  with_bundles(() => {
-    write_file("count/count.json", two_rulings)
-    write_file("count/claims.lock", "")
-    write_file(
-      "count/sealed/north",
-      "Ann\nAnn\nAnn > Bo\nBo\nBo > Cy\nCy > Bo\nDi > Cy\nFlo > Ed\n",
-    )
-    write_file(
-      "count/sealed/south",
-      "Ann\nAnn > Di\nBo\nBo > Ann\nCy\nCy > Bo\nDi > Bo\nEd > Ann\n",
-    )
+  sealed: List<(Str, Str)> = [
+    ("north", "Ann\nAnn\nAnn > Bo\nBo\nBo > Cy\nCy > Bo\nDi > Cy\nFlo > Ed\n"),
+    ("south", "Ann\nAnn > Di\nBo\nBo > Ann\nCy\nCy > Bo\nDi > Bo\nEd > Ann\n"),
+  ]
+  with_saved_count(two_rulings, sealed, () => {
     expect output_of("undecide count") == """
       The chair takes back the ruling that eliminated Ed.
       Di and Ed are tied for last place. The chair of the meeting decides.
@@ -2110,15 +2100,8 @@ test "two Windows files can be joined into one bundle" with scenarios {
 const old_spelling: Str = embed "golden/old-spelling.json"
 
 fn with_old_spelling(scene: fn()) {
-  with_bundles(() => {
-    write_file("count/count.json", old_spelling)
-    write_file("count/claims.lock", "")
-    write_file(
-      "count/sealed/east",
-      "YILMAZ\nYILMAZ\n\u{feff}Yılmaz\n\u{feff}# second box\nSıla\nSıla\nSila\n",
-    )
-    scene()
-  })
+  ballots = "YILMAZ\nYILMAZ\n\u{feff}Yılmaz\n\u{feff}# second box\nSıla\nSıla\nSila\n"
+  with_saved_count(old_spelling, [("east", ballots)], scene)
 }
 
 test "an older count's sheet stays true" with scenarios {
