@@ -69,10 +69,9 @@ test "a mistake on the command line exits with 2" with scenarios {
 test "a saved count that doesn't add up is refused" with scenarios {
   with_bundles(() => {
     _ = run_command(open_command)
-    saved = read_file("count/count.json") else panic("the count was opened")
+    saved = saved_json()
     write_file("count/count.json", each(saved.replace(`"cast":13`, `"cast":14`), copy saved[..40]))
-    shown = run_command("sheet count")
-    expect shown.exit_code == 1 and shown.stderr.starts_with("tellers: count/count.json is damaged")
+    expect_damaged()
   })
 }
 
@@ -98,9 +97,11 @@ fn tell(name: Str, answers: Str) -> CommandResult {
   run_command("tell count --as {name}", input: answers.replace(" ", "\n"))
 }
 
-fn saved_count() -> Count {
-  json.decode_saved<Count>(read_file("count/count.json") else panic("the count was opened"))
+fn saved_json() -> Text {
+  read_file("count/count.json") else panic("the count was opened")
 }
+
+fn saved_count() -> Count { json.decode_saved<Count>(saved_json()) }
 
 test "a teller sees each tally, and the last bundle opens the next round" with scenarios {
   with_count(() => {
@@ -277,9 +278,8 @@ test "a reassigned teller's late result isn't counted, in that round or the next
     _ = tell("Sam", answers)
     pat.type_text("y\n")
     expect_output(pat, "Not counted: {reason}.\n")
-    expect not (read_file("count/count.json") else "").contains(`"teller":"Pat","tally"`)
-    expect answers == ""
-      or (read_file("count/count.json") else "").contains(`"teller":"Sam","tally"`)
+    expect not saved_json().contains(`"teller":"Pat","tally"`)
+    expect answers == "" or saved_json().contains(`"teller":"Sam","tally"`)
   })
 }
 
@@ -453,30 +453,30 @@ test "whatever fails, a ruling is made whole or not at all" with scenarios {
   })
 }
 
-// Edits count.json by hand, and expects every command to refuse it and leave it as it is.
-fn expect_edit_is_refused(from: Str, to: Str) {
-  saved = read_file("count/count.json") else panic("the count was opened")
-  expect saved.count(from) == 1
-  write_file("count/count.json", saved.replace(from, to))
-  for command in [
-    "status count",
-    "sheet count",
+// Expects each command that reads count.json to find it damaged. That's all of them but `open`.
+fn expect_damaged() {
+  commands = [
     "tell count --as Lee",
+    "status count",
     "reassign count east",
     "decide count --drop Bo",
     "undecide count",
-  ] {
-    shown = run_command(command)
-    expect shown.exit_code == 1 and shown.stderr.starts_with("tellers: count/count.json is damaged")
+    "challenge count east 1 --as Lee",
+    "rule count east 1 --reads -",
+    "sheet count",
+  ]
+  expect commands.map(command => "{command.cut(' ').0}")
+    == listed_in_help("").filter(name => name != "open")
+  for command in commands {
+    expect error_of(command).starts_with("tellers: count/count.json is damaged")
   }
-
-  expect read_file("count/count.json") == saved.replace(from, to)
 }
 
 test "a saved count that goes on after someone has won is refused" with scenarios {
   with_count(() => {
     _ = tell("Pat", always_yes)
-    expect_edit_is_refused(`"dropped":[2]`, `"dropped":[2,0]`)
+    forge(`"dropped":[2]`, `"dropped":[2,0]`)
+    expect_damaged()
   })
 }
 
@@ -485,7 +485,8 @@ test "a saved count that goes on with no valid ballot is refused" with scenarios
     write_file("all", "-\n")
     _ = run_command("open count --cast 1 -c Ann -c Bo all")
     _ = tell("Pat", "y")
-    expect_edit_is_refused(`"dropped":[]`, `"dropped":[0]`)
+    forge(`"dropped":[]`, `"dropped":[0]`)
+    expect_damaged()
   })
 }
 
@@ -513,7 +514,8 @@ test "a saved count is refused if a lapsed claim has been removed, hidden or rev
       (`"claimed":{"number":7`, `"claimed":{"number":6`),
       (`"ticket":{"number":6`, `"ticket":{"number":8`),
     )
-    expect_edit_is_refused(from, to)
+    forge(from, to)
+    expect_damaged()
   })
 }
 
@@ -710,8 +712,9 @@ test "the sheet needs every sealed bundle, however far the count has got" with s
   })
 }
 
+// Edits count.json by hand.
 fn forge(from: Str, to: Str) {
-  saved = read_file("count/count.json") else panic("the count was opened")
+  saved = saved_json()
   expect saved.count(from) == 1
   write_file("count/count.json", saved.replace(from, to))
 }
@@ -1064,11 +1067,17 @@ fn output_of(command: Str) -> Text {
   shown.stdout
 }
 
-fn expect_refused(command: Str, message: Str) {
+// Returns a command's error. It has to exit with this code, print nothing else, and leave
+// count.json as it was.
+fn error_of(command: Str, exit_code: Int = 1) -> Text {
   saved = read_file("count/count.json")
-  expect run_command(command) == refusal(message)
+  shown = run_command(command)
+  expect shown.exit_code == exit_code and shown.stdout == ""
   expect read_file("count/count.json") == saved
+  shown.stderr
 }
+
+fn expect_refused(command: Str, message: Str) { expect error_of(command) == "tellers: {message}\n" }
 
 const east_challenged = "Lee challenges east line 4, \"Cy > Bo\".\n"
 const east_stands = "The chair rules that east line 4, \"Cy > Bo\", stands.\n"
@@ -1462,14 +1471,15 @@ test "a saved count is refused if its minutes or what was set aside break the ru
       (`"dropped":[2],"kept"`, `"dropped":[1],"kept"`),
       (`"reconciled_by":"Pat"},`, `"reconciled_by":"Lee"},`),
     )
-    expect_edit_is_refused(from, to)
+    forge(from, to)
+    expect_damaged()
   })
 }
 
 test "a tally isn't posted to a copy of the count in which its ballot reads another way"
     with scenarios {
   with_count(() => {
-    backup = read_file("count/count.json") else panic("the count was opened")
+    backup = saved_json()
     _ = output_of("rule count east 4 --reads Ann --only")
     pat = teller_at("Pat", 1, "east")
     var other = json.decode_saved<Count>(backup)
@@ -2037,7 +2047,8 @@ test "a saved count is refused if it took back an elimination that wasn't a tie 
     _ = tell("Pat", "y y")
     rounds = json.encode(saved_count().rounds)
     forged = `"earlier":[{"rounds":` + rounds + `,"dropped":[2],"kept":0,"to_tie":true}]`
-    expect_edit_is_refused(`"earlier":[]`, forged)
+    forge(`"earlier":[]`, forged)
+    expect_damaged()
   })
 }
 
@@ -2255,11 +2266,7 @@ test "a ruling takes a line with a byte-order mark just as the tally did" with s
 }
 
 fn expect_repeat_is_refused(command: Str, option: Str) {
-  saved = read_file("count/count.json")
-  shown = run_command(command)
-  expect shown.exit_code == 2 and shown.stdout == ""
-  expect shown.stderr.contains("{option} was given twice")
-  expect read_file("count/count.json") == saved
+  expect error_of(command, exit_code: 2).contains("{option} was given twice")
 }
 
 test "the chair can't drop two candidates, or give two readings, in one command" with scenarios {
