@@ -194,7 +194,7 @@ fn read_command() -> Command {
   cli.read<Command>("tellers")
 }
 
-fn main() -> u8 {
+pub fn main() -> u8 {
   command = read_command() catch e { return cli.report(e) }
   run(command) catch e {
     message: Text = match e {

@@ -3,22 +3,16 @@ import json
 import sim
 import tasks
 import server/scenarios {
-  CommandResult, HostProcess, power_loss, wait, remove_file, becomes_true, start_command,
-  check_all_or_nothing, check_concurrent, main_host, read_file, run_command, write_file,
+  CommandResult, HostProcess, becomes_true, check_all_or_nothing, check_concurrent, main_host,
+  power_loss, read_file, remove_file, run_command, start_command, wait, write_file,
 }
 import ./tally { Tally }
-
-// Cy goes out first, and Bo then overtakes Ann.
-const east = "Ann > Bo\nAnn\nBo > Ann\nCy > Bo\nCy > Bo > Ann\n-\n"
-const west = "# West block\nAnn > Cy\nAnn\nAnn\nBo\nBo\nBo > Cy\nCy\n"
-const open_command = "open count --cast 13 -c Ann -c Bo -c Cy box/east box/west"
-
-fn with_bundles(scene: fn()) {
-  scenarios.run(main, autostart: false, files: [("box/east", east), ("box/west", west)], scene)
-}
-
-fn refusal(message: Str) -> CommandResult {
-  CommandResult { exit_code: 1, stderr: "tellers: {message}\n" }
+import ./scenes/helpers {
+  always_yes, bundles_posted, east, error_of, expect_output, expect_refused, expect_right_result,
+  forge, half_done, lapse_lines, listed_in_help, needs_only, no_ruling, open_command, output_of,
+  overview, plain_west, reach_tie, refusal, remove_folder, saved_count, saved_json, start_teller,
+  tell, teller_at, too_late, west, with_bundles, with_count, with_finished_count, with_saved_count,
+  with_tie,
 }
 
 test "opening a count seals its bundles, and points out invalid ballots" with scenarios {
@@ -85,24 +79,6 @@ test "two counts can't be opened in one folder at once" with scenarios {
   })
 }
 
-fn with_count(scene: fn()) {
-  with_bundles(() => {
-    expect run_command(open_command).exit_code == 0
-    scene()
-  })
-}
-
-// Runs a teller who gives these answers, which are separated by spaces, and then leaves.
-fn tell(name: Str, answers: Str) -> CommandResult {
-  run_command("tell count --as {name}", input: answers.replace(" ", "\n"))
-}
-
-fn saved_json() -> Text {
-  read_file("count/count.json") else panic("the count was opened")
-}
-
-fn saved_count() -> Count { json.decode_saved<Count>(saved_json()) }
-
 test "a teller sees each tally, and the last bundle opens the next round" with scenarios {
   with_count(() => {
     shown = """
@@ -164,19 +140,6 @@ test "a sealed bundle that has been altered isn't counted" with scenarios {
     write_file("count/sealed/east", east.replace("Cy > Bo", "Ann"))
     expect tell("Pat", "y") == refusal("count/sealed/east has changed since it was sealed")
   })
-}
-
-fn start_teller(name: Str) -> HostProcess { start_command("tell count --as {name}") }
-
-fn expect_output(process: HostProcess, text: Str) {
-  expect becomes_true(100ms, () => process.stdout().contains(text))
-}
-
-// Starts a teller, who stays at the prompt for this bundle.
-fn teller_at(name: Str, round: Int, bundle: Str) -> HostProcess {
-  process = start_teller(name)
-  expect_output(process, "Round {round}, bundle {bundle}")
-  process
 }
 
 test "tellers who are there at once get different bundles" with scenarios {
@@ -292,15 +255,6 @@ test "only a bundle that's being counted can be reassigned" with scenarios {
   })
 }
 
-// A count of one bundle, in which Bo and Cy tie for last place.
-fn with_tie(scene: fn()) {
-  with_bundles(() => {
-    write_file("all", "Ann\nAnn\nAnn\nBo > Cy\nBo > Cy\nCy > Ann\nCy\n")
-    expect run_command("open count --cast 7 -c Ann -c Bo -c Cy all").exit_code == 0
-    scene()
-  })
-}
-
 test "tellers wait for the chair to break a tie" with scenarios {
   with_tie(() => {
     pat = teller_at("Pat", 1, "all")
@@ -383,21 +337,6 @@ test "nobody is elected without a valid ballot" with scenarios {
   })
 }
 
-const always_yes = "y y y y y y"
-
-fn expect_right_result() {
-  state = saved_count()
-  expect state.rounds.map(round => round.totals) == [
-    Tally { votes: [5, 4, 3], invalid: 1 },
-    Tally { votes: [5, 6, 0], exhausted: 1, invalid: 1 },
-  ]
-  expect state.verdict() == :elected(1)
-}
-
-fn bundles_posted(state: Count) -> Int {
-  2 * state.rounds.size + state.slots.count(slot => slot is :posted(_))
-}
-
 test "whatever fails, a posted tally is kept, and the next teller finishes the count"
     with scenarios {
   with_count(() => {
@@ -428,15 +367,6 @@ test "tellers may work at once in any order, while their bundles are reassigned"
     expect runs.sum(run => run.stdout.count("That was the last bundle")) == 2
     expect_right_result()
   })
-}
-
-// Leaves a count of `with_tie` waiting for the chair, with no teller present.
-fn reach_tie() {
-  pat = teller_at("Pat", 1, "all")
-  pat.type_text("y\n")
-  expect_output(pat, "tied")
-  pat.signal(:kill)
-  _ = pat.wait_for_exit(1s)
 }
 
 test "of two rulings on one tie, only one is taken" with scenarios {
@@ -490,10 +420,6 @@ test "a saved count that goes on with no valid ballot is refused" with scenarios
   })
 }
 
-// The first version saved this in round 2. It has a posted bundle, a claimed one, and a claim that
-// lapsed in each way.
-const half_done: [u8] = embed "golden/half-done.json"
-
 test "a count that an earlier version saved can be finished" with scenarios {
   with_count(() => {
     write_file("count/count.json", half_done)
@@ -517,10 +443,6 @@ test "a saved count is refused if a lapsed claim has been removed, hidden or rev
     forge(from, to)
     expect_damaged()
   })
-}
-
-fn lapse_lines(shown: Str) -> List<Str> {
-  shown.lines().filter(line => line.starts_with("  Bundle ") and line.has(':'))
 }
 
 test "each lapsed claim is listed under its own round, to the end of the count" with scenarios {
@@ -598,26 +520,6 @@ test "a sealed bundle isn't counted in place of another of the same size" with s
     expect saved_count().rounds[0].postings.map(posting => posting.tally)
       == [Tally { votes: [0, 1] }, Tally { votes: [1, 0] }]
   })
-}
-
-// README.md's example, as an earlier version saved it once Pat had finished the count.
-const finished: Str = embed "golden/finished.json"
-
-// `sealed` has the name and the text of each of the count's bundles.
-fn with_saved_count(saved: Str, sealed: [(Str, Str)], scene: fn()) {
-  with_bundles(() => {
-    write_file("count/count.json", saved)
-    write_file("count/claims.lock", "")
-    for (name, text) in sealed { write_file("count/sealed/{name}", text) }
-    scene()
-  })
-}
-
-// The saved counts' copy of west has no comment.
-const plain_west = "Ann > Cy\nAnn\nAnn\nBo\nBo\nBo > Cy\nCy\n"
-
-fn with_finished_count(scene: fn()) {
-  with_saved_count(finished, [("east", east), ("west", plain_west)], scene)
 }
 
 test "the sheet of README.md's example elects Bo" with scenarios {
@@ -712,13 +614,6 @@ test "the sheet needs every sealed bundle, however far the count has got" with s
   })
 }
 
-// Edits count.json by hand.
-fn forge(from: Str, to: Str) {
-  saved = saved_json()
-  expect saved.count(from) == 1
-  write_file("count/count.json", saved.replace(from, to))
-}
-
 test "there's no sheet if a bundle hasn't its recorded number of ballots" with scenarios {
   with_count(() => {
     recorded = each(6, 8)
@@ -784,10 +679,6 @@ test "the sheet names the first false tally of a round that's over, and status d
 
 const replaced = "tellers: the folder now holds a different count, so nothing was posted\n"
 const removed = "tellers: count has no count in it\n"
-
-fn remove_folder() {
-  main_host().run_function(() => io.remove_tree("count") catch e { panic("{e}") })
-}
 
 test "a reassigned teller can't post in a count that was opened again" with scenarios {
   with_bundles(() => {
@@ -1059,25 +950,6 @@ test "a count that an earlier version opened with a reserved name can be finishe
       .ends_with("(invalid) is elected, with 2 of the 3 votes in play.\n")
   })
 }
-
-// Returns what a command prints, which has to succeed.
-fn output_of(command: Str) -> Text {
-  shown = run_command(command)
-  expect shown.stderr == "" and shown.exit_code == 0
-  shown.stdout
-}
-
-// Returns a command's error. It has to exit with this code, print nothing else, and leave
-// count.json as it was.
-fn error_of(command: Str, exit_code: Int = 1) -> Text {
-  saved = read_file("count/count.json")
-  shown = run_command(command)
-  expect shown.exit_code == exit_code and shown.stdout == ""
-  expect read_file("count/count.json") == saved
-  shown.stderr
-}
-
-fn expect_refused(command: Str, message: Str) { expect error_of(command) == "tellers: {message}\n" }
 
 const east_challenged = "Lee challenges east line 4, \"Cy > Bo\".\n"
 const east_stands = "The chair rules that east line 4, \"Cy > Bo\", stands.\n"
@@ -1502,8 +1374,6 @@ test "a no from before the count went back doesn't keep a teller from the recoun
   })
 }
 
-const overview: List<Text> = ["sheet count", "status count"]
-
 test "whatever fails, a challenge or a ruling on a ballot is made whole or not at all"
     with scenarios {
   with_count(() => {
@@ -1769,9 +1639,6 @@ test "whatever is challenged and ruled, the count and its sheet agree with a cle
 // with two tie rulings and an open challenge.
 const wrong_ruling: Str = embed "golden/wrong-ruling.json"
 const two_rulings: Str = embed "golden/two-rulings.json"
-
-const no_ruling = "no tie ruling to take back"
-const too_late = "the count is over, so its tie rulings can't be taken back"
 
 fn with_wrong_ruling(scene: fn()) {
   sealed: List<(Str, Str)> = [
@@ -2052,8 +1919,6 @@ test "a saved count is refused if it took back an elimination that wasn't a tie 
   })
 }
 
-const needs_only = "put quotes around the whole ranking, or add --only if it has just one name"
-
 test "a ranking that the shell has cut off at its > is refused" with scenarios {
   with_finished_count(() => expect_refused("rule count east 4 --reads Cy", needs_only))
 }
@@ -2287,13 +2152,6 @@ const single_options: List<(Text, Text, Text)> = [
   ("rule count all 1 --reads Bo", "--only", ""),
   ("rule count all 1", "--stands", ""),
 ]
-
-// The first word of each row of a command's help, leaving out -c and -h.
-fn listed_in_help(command: Str) -> List<Text> {
-  help = output_of("{command} --help")
-  rows = help.lines().filter(line => line.starts_with("  "))
-  rows.map(row => "{row.trim().cut(' ').0}").filter(word => word != "-c," and word != "-h,")
-}
 
 test "no option but -c can be repeated, even with the same value" with scenarios {
   with_tie(() => {
