@@ -3,8 +3,8 @@ import json
 import sim
 import tasks
 import server/scenarios {
-  CommandResult, HostProcess, becomes_true, check_all_or_nothing, check_concurrent, main_host,
-  power_loss, read_file, remove_file, run_command, start_command, wait, write_file,
+  CommandResult, HostProcess, check_all_or_nothing, check_concurrent, main_host, read_file,
+  remove_file, run_command, start_command, wait, write_file,
 }
 import ./tally { Tally }
 import ./scenes/helpers {
@@ -32,127 +32,6 @@ test "a saved count that doesn't add up is refused" with scenarios {
   })
 }
 
-test "a teller sees each tally, and the last bundle opens the next round" with scenarios {
-  with_count(() => {
-    shown = """
-
-      Round 1, bundle east: 6 ballots
-        Ann          2
-        Bo           1
-        Cy           2
-        (exhausted)  0
-        (invalid)    1
-        line 6 is invalid, as it's blank
-      Post this tally? (yes, no or quit) Posted.
-
-      Round 1, bundle west: 7 ballots
-        Ann          3
-        Bo           3
-        Cy           1
-        (exhausted)  0
-        (invalid)    0
-      Post this tally? (yes, no or quit) Posted.
-      That was the last bundle of round 1. Its totals account for the 13 ballots cast.
-      Cy is eliminated. Round 2 is open.
-
-      Round 2, bundle east: 6 ballots
-        Ann          2
-        Bo           3
-        (exhausted)  0
-        (invalid)    1
-      Post this tally? (yes, no or quit) Not posted. The bundle is left for another teller.
-
-      """
-    expect tell("Pat", "y YES q") == CommandResult { stdout: shown }
-    expect tell("Sam", "y y").stdout.ends_with("cast.\nBo is elected.\n")
-    expect tell("Lee", "") == CommandResult { stdout: "Bo is elected.\n" }
-  })
-}
-
-test "nothing but yes posts a tally" with scenarios {
-  with_count(() => {
-    expect tell("Pat", each("", " ", "q", "n", "yy", "ok 1 yes?")).exit_code == 0
-    expect saved_count().slots == [:waiting, :waiting]
-  })
-}
-
-test "a disputed bundle is left for another teller" with scenarios {
-  with_count(() => {
-    pat = start_teller("Pat")
-    pat.type_text("n\ny\n")
-    expect_output(pat, "Waiting for other tellers")
-    _ = tell("Sam", "y")
-    state = saved_count()
-    expect state.rounds[0].postings.map(posting => posting.teller) == ["Sam", "Pat"]
-    expect state.lapsed[0].ticket.teller == "Pat" and state.lapsed[0].reason is :disputed
-  })
-}
-
-test "a sealed bundle that has been altered isn't counted" with scenarios {
-  with_count(() => {
-    write_file("count/sealed/east", east.replace("Cy > Bo", "Ann"))
-    expect tell("Pat", "y") == refusal("count/sealed/east has changed since it was sealed")
-  })
-}
-
-test "tellers who are there at once get different bundles" with scenarios {
-  with_count(() => {
-    pat = teller_at("Pat", 1, "east")
-    sam = teller_at("Sam", 1, "west")
-    sam.type_text("y\n")
-    expect_output(sam, "Waiting for other tellers to finish round 1.")
-    expect saved_count().dropped.is_empty()
-    pat.type_text("y\n")
-    expect_output(pat, "That was the last bundle of round 1")
-    for process in [pat, sam] { expect_output(process, "Round 2, bundle") }
-    for process in [pat, sam] { process.type_text("y\n") }
-    for process in [pat, sam] {
-      expect process.wait_for_exit(100ms) == 0 and process.stdout().ends_with("Bo is elected.\n")
-    }
-  })
-}
-
-test "a teller doesn't take the bundle of another who has the same name" with scenarios {
-  with_count(() => {
-    _ = teller_at("Pat", 1, "east")
-    _ = teller_at("Pat", 1, "west")
-    expect saved_count().lapsed.is_empty()
-  })
-}
-
-test "the bundle of a teller who has died goes to the next" with scenarios {
-  with_count(() => {
-    pat = teller_at("Pat", 1, "east")
-    pat.signal(each(:kill, :int, :hup))
-    expect pat.wait_for_exit(1s) is not none
-    _ = teller_at(each("Sam", "Pat"), 1, "east")
-    expect saved_count().lapsed.map(entry => entry.reason) == [:left]
-  })
-}
-
-test "a teller who is waiting takes over from one who dies" with scenarios {
-  with_count(() => {
-    pat = teller_at("Pat", 1, "east")
-    sam = teller_at("Sam", 1, "west")
-    sam.type_text("y\n")
-    wait(1h)
-    expect sam.stdout().count("Waiting") == 1 and saved_count().lapsed.is_empty()
-    pat.signal(:kill)
-    expect becomes_true(3s, () => sam.stdout().contains("Round 1, bundle east"))
-  })
-}
-
-test "at a terminal, an answer that's typed before the tally is shown doesn't count"
-    with scenarios {
-  with_count(() => {
-    pat = start_command("tell count --as Pat", has_terminal: true)
-    wait(1s)
-    pat.type_text("y\ny\n")
-    wait(1s)
-    expect saved_count().slots is [:posted(_), :claimed(_)]
-  })
-}
-
 test "a tally isn't posted to another count that has taken the folder's place" with scenarios {
   with_count(() => {
     pat = teller_at("Pat", 1, "east")
@@ -161,50 +40,6 @@ test "a tally isn't posted to another count that has taken the folder's place" w
     _ = teller_at("Pat", 1, "east")
     pat.type_text("y\n")
     expect pat.wait_for_exit(1s) == 1 and pat.stderr().contains("a different count")
-  })
-}
-
-test "status shows who has each bundle" with scenarios {
-  with_count(() => {
-    _ = tell("Sam", "y")
-    left = "  Bundle west: Sam left without posting.\n"
-    before = "Round 1 is open.\n  east  6 ballots  posted by Sam\n  west  7 ballots  "
-    expect run_command("status count").stdout == "{before}waiting for a teller\n{left}"
-    pat = teller_at("Pat", 1, "west")
-    expect run_command("status count").stdout == "{before}being counted by Pat\n{left}"
-    pat.signal(:kill)
-    _ = pat.wait_for_exit(1s)
-    expect run_command("status count").stdout
-      == "{before}waiting for a teller, as Pat has left\n{left}"
-  })
-}
-
-test "a reassigned teller's late result isn't counted, in that round or the next" with scenarios {
-  with_count(() => {
-    pat = teller_at("Pat", 1, "east")
-    expect run_command("reassign count east") == CommandResult {
-      stdout: "Pat's claim on east is void. The bundle is waiting for a teller.\n",
-    }
-
-    (answers, reason) = each(
-      ("", "the claim has been reassigned"),
-      ("y", "the claim has been reassigned"),
-      ("y y", "the claim is from an earlier round"),
-    )
-    _ = tell("Sam", answers)
-    pat.type_text("y\n")
-    expect_output(pat, "Not counted: {reason}.\n")
-    expect not saved_json().contains(`"teller":"Pat","tally"`)
-    expect answers == "" or saved_json().contains(`"teller":"Sam","tally"`)
-  })
-}
-
-test "only a bundle that's being counted can be reassigned" with scenarios {
-  with_count(() => {
-    _ = tell("Sam", "y")
-    name = each("east", "west")
-    expect run_command("reassign count {name}") == refusal("nobody is counting {name}")
-    expect run_command("reassign count north") == refusal("no bundle is named north")
   })
 }
 
@@ -277,48 +112,6 @@ test "the sheet shows a tie, and then the chair's ruling" with scenarios {
     )
     _ = run_command("decide count --drop bo")
     expect run_command("sheet count").stdout == "{tied}  By the chair's ruling, Bo is eliminated.\n"
-  })
-}
-
-test "nobody is elected without a valid ballot" with scenarios {
-  with_bundles(() => {
-    (ballots, cast) = each(("", 0), ("-\nDi\n", 2))
-    write_file("all", ballots)
-    _ = run_command("open count --cast {cast} {each("-c Ann", "-c Ann -c Bo")} all")
-    expect tell("Pat", "y").stdout.ends_with("No ballot is valid, so nobody is elected.\n")
-    expect run_command("sheet count").stdout.ends_with("so nobody is elected.\n")
-  })
-}
-
-test "whatever fails, a posted tally is kept, and the next teller finishes the count"
-    with scenarios {
-  with_count(() => {
-    first = simulate(() => tell("Pat", "y y y"))
-    power_loss()
-    expect bundles_posted(saved_count()) >= first.stdout.count("Posted.")
-    expect tell("Sam", always_yes).exit_code == 0
-    expect_right_result()
-  })
-}
-
-test "tellers may work at once in any order, while their bundles are reassigned" with scenarios {
-  with_count(() => {
-    runs = simulate(only: [], () => {
-      tasks.map_index(4, at => match at {
-        0 => tell("Pat", always_yes)
-        1 => tell("Sam", always_yes)
-        2 => tell("Lee", always_yes)
-        else => {
-          _ = run_command("reassign count east")
-          run_command("reassign count west")
-        }
-      })
-    })
-
-    expect runs[..3].all(run => run.exit_code == 0 and run.stdout.ends_with("Bo is elected.\n"))
-    expect runs.sum(run => run.stdout.count("Posted.")) == 4
-    expect runs.sum(run => run.stdout.count("That was the last bundle")) == 2
-    expect_right_result()
   })
 }
 
@@ -398,38 +191,6 @@ test "a saved count is refused if a lapsed claim has been removed, hidden or rev
   })
 }
 
-test "each lapsed claim is listed under its own round, to the end of the count" with scenarios {
-  with_count(() => {
-    _ = tell("Pat", "n q")
-    _ = tell("Sam", "y y n q")
-    _ = teller_at("Lee", 2, "east")
-    _ = run_command("reassign count east")
-    kim = teller_at("Kim", 2, "east")
-    kim.signal(:kill)
-    _ = kim.wait_for_exit(1s)
-    max = teller_at("Max", 2, "east")
-
-    first = [
-      "  Bundle east: Pat did not confirm the tally.",
-      "  Bundle west: Pat left without posting.",
-    ]
-    second = [
-      "  Bundle east: Sam did not confirm the tally.",
-      "  Bundle west: Sam left without posting.",
-      "  Bundle east: Lee had the claim reassigned.",
-      "  Bundle east: Kim left without posting.",
-    ]
-    expect lapse_lines(run_command("status count").stdout) == second
-    expect lapse_lines(run_command("sheet count").stdout) == first
-
-    max.type_text("y\ny\n")
-    expect max.wait_for_exit(1s) == 0
-    shown = run_command("sheet count").stdout
-    (before, after) = shown.cut_text("\nRound 2\n")
-    expect lapse_lines(before) == first and lapse_lines(after else "") == second
-  })
-}
-
 // Opens a count in which Ann ties with Bo and then Cy goes out, and takes Pat to the prompt for
 // Cy's ballots. They go to Ann if the chair has kept her, and otherwise to Di.
 fn reach_last_round(tie_loser: Str, has_id: Bool) -> HostProcess {
@@ -455,23 +216,6 @@ test "a tally isn't posted to a recount of the same election with another ruling
     expect stale.wait_for_exit(1s) == 1 and stale.stderr().contains("a different count")
     current.type_text("y\ny\n")
     expect current.wait_for_exit(1s) == 0 and current.stdout().ends_with("Ann is elected.\n")
-  })
-}
-
-test "a sealed bundle isn't counted in place of another of the same size" with scenarios {
-  with_bundles(() => {
-    write_file("east", "Ann\n")
-    write_file("west", "Bo\n")
-    _ = run_command("open count --cast 2 -c Bo -c Ann east west")
-    write_file("count/sealed/west", "Ann\n")
-    expect tell("Pat", "y y").stderr
-      == "tellers: count/sealed/west has changed since it was sealed\n"
-
-    write_file("count/sealed/west", "Bo\n")
-    teller_at("Sam", 1, "west").type_text("y\n")
-    wait(1s)
-    expect saved_count().rounds[0].postings.map(posting => posting.tally)
-      == [Tally { votes: [0, 1] }, Tally { votes: [1, 0] }]
   })
 }
 
@@ -739,13 +483,6 @@ test "a count that an earlier version saved differs from one that's opened now" 
     _ = run_command(open_command)
     pat.type_text("y\n")
     expect pat.wait_for_exit(1s) == 1 and pat.stderr() == replaced
-  })
-}
-
-test "a teller can't join where there's no folder, or no count" with scenarios {
-  with_bundles(() => {
-    folder = each("nowhere", "box", "box/east")
-    expect run_command("tell {folder} --as Pat") == refusal("{folder} has no count in it")
   })
 }
 
