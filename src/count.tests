@@ -316,3 +316,11 @@ test "a count that an earlier version sent back still has its tie ruling to take
   count.take_back()
   expect count.verdict() == :tied([1, 2]) and json.decode_saved<Count>(json.encode(count)) == count
 }
+
+// An earlier version saved this, once the chair had taken back a tie ruling, and a new reading had
+// then sent the count back to round 1.
+const gone_back_twice: Str = embed "golden/gone-back-twice.json"
+
+test "a count that has gone back in both ways is saved just as it always was" {
+  expect json.encode(json.decode_saved<Count>(gone_back_twice)) == gone_back_twice
+}

@@ -2,9 +2,12 @@
 import tasks
 import server/scenarios { CommandResult, becomes_true, run_command, wait }
 import ./helpers {
-  always_yes, expect_output, expect_right_result, lapse_lines, refusal, saved_count, saved_json,
-  tell, teller_at, with_count,
+  always_yes, expect_output, expect_right_result, lapse_lines, output_of, refusal, saved_count,
+  saved_json, tell, teller_at, with_count, with_saved_count,
 }
+
+// An earlier version saved this while Pat was at the prompt for east.
+const teller_left: Str = embed "../golden/teller-left.json"
 
 test "tellers who are there at once get different bundles" with scenarios {
   with_count(() => {
@@ -85,6 +88,60 @@ test "a reassigned teller's late result isn't counted, in that round or the next
     expect_output(pat, "Not counted: {reason}.\n")
     expect not saved_json().contains(`"teller":"Pat","tally"`)
     expect answers == "" or saved_json().contains(`"teller":"Sam","tally"`)
+  })
+}
+
+test "a late no from an earlier round doesn't keep the teller from that bundle in the next"
+    with scenarios {
+  with_count(() => {
+    pat = teller_at("Pat", 1, "east")
+    _ = output_of("reassign count east")
+    _ = tell("Sam", "y y")
+    pat.type_text("n\n")
+    expect_output(pat, "another teller.\n\nRound 2, bundle east")
+    expect saved_count().lapsed.all(entry => entry.reason is not :disputed)
+  })
+}
+
+test "the claim of a teller who has left can be reassigned, and its bundle counted again"
+    with scenarios {
+  sealed: List<(Str, Str)> = [
+    ("east", "Ann > > Bo\nBo > bo\nAnn\nCy > Bo\n"),
+    ("west", "Bo\nAnn > Bo\n"),
+  ]
+  with_saved_count(teller_left, sealed, () => {
+    expect output_of("status count") == """
+      Round 1 is open.
+        east  4 ballots  waiting for a teller, as Pat has left
+        west  2 ballots  waiting for a teller
+
+      """
+
+    expect output_of("reassign count EAST")
+      == "Pat's claim on east is void. The bundle is waiting for a teller.\n"
+
+    shown = """
+
+      Round 1, bundle east: 4 ballots
+        Ann          1
+        Bo           0
+        Cy           1
+        (exhausted)  0
+        (invalid)    2
+        line 1 is invalid, as it skips a rank
+        line 2 is invalid, as it ranks a candidate twice
+      Post this tally? (yes, no or quit) Post this tally? (yes, no or quit) Not posted. The bundle is left for another teller.
+
+      Round 1, bundle west: 2 ballots
+        Ann          1
+        Bo           1
+        Cy           0
+        (exhausted)  0
+        (invalid)    0
+      Post this tally? (yes, no or quit) Not posted. The bundle is left for another teller.
+
+      """
+    expect tell("Sam", "maybe no quit") == CommandResult { stdout: shown }
   })
 }
 

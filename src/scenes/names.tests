@@ -86,6 +86,16 @@ test "open refuses a name that's only typed differently from another" with scena
   })
 }
 
+test "open refuses a candidate whose name begins with a byte-order mark" with scenarios {
+  with_bundles(() => {
+    write_file("east", "Ann\n")
+    expect_refused(
+      "open count --cast 1 -c Ann -c \u{feff}Bo east",
+      "\u{feff}Bo can't be written on a ballot, as it begins with a byte-order mark",
+    )
+  })
+}
+
 test "the chair's commands take each way of typing a name" with scenarios {
   with_bundles(() => {
     write_file("batı", "Sıla\nİpek\n")

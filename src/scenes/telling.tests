@@ -114,6 +114,28 @@ test "nobody is elected without a valid ballot" with scenarios {
   })
 }
 
+test "a teller is shown why each ballot is invalid, even if none is valid" with scenarios {
+  with_bundles(() => {
+    write_file("hall", "-\nDi\n")
+    _ = run_command("open count --cast 2 -c Ann -c Bo hall")
+    shown = """
+
+      Round 1, bundle hall: 2 ballots
+        Ann          0
+        Bo           0
+        (exhausted)  0
+        (invalid)    2
+        line 1 is invalid, as it's blank
+        line 2 is invalid, as it names someone who isn't a candidate
+      Post this tally? (yes, no or quit) Posted.
+      That was the last bundle of round 1. Its totals account for the 2 ballots cast.
+      No ballot is valid, so nobody is elected.
+
+      """
+    expect tell("Pat", "yes") == CommandResult { stdout: shown }
+  })
+}
+
 test "whatever fails, a posted tally is kept, and the next teller finishes the count"
     with scenarios {
   with_count(() => {

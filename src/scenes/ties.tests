@@ -11,6 +11,9 @@ import ./helpers {
 const wrong_ruling: Str = embed "../golden/wrong-ruling.json"
 const two_rulings: Str = embed "../golden/two-rulings.json"
 
+// It saved this at a tie in round 1, with line 7 challenged.
+const challenged_tie: Str = embed "../golden/challenged-tie.json"
+
 fn with_wrong_ruling(scene: fn()) {
   sealed: List<(Str, Str)> = [
     ("east", "Ann > Bo\nAnn\nBo > Cy\nCy > Bo\nCy > Bo > Ann\n-\n"),
@@ -48,6 +51,22 @@ test "the sheet shows a tie, and then the chair's ruling" with scenarios {
     _ = run_command("decide count --drop bo")
     expect run_command("sheet count").stdout == "{tied}  By the chair's ruling, Bo is eliminated.\n"
   })
+}
+
+test "an open challenge is reported before a name that's no candidate's" with scenarios {
+  ballots = "Ann\nAnn\nAnn\nBo > Cy\nBo > Cy\nCy > Ann\nCy\n"
+  with_saved_count(challenged_tie, [("hall", ballots)], () => {
+    expect_refused(
+      "decide count --drop Di",
+      "a challenge is open, so the chair has to rule on that first",
+    )
+    expect output_of("rule count hall 7 --stands --only")
+      == "The chair rules that hall line 7, \"Cy\", stands.\n"
+  })
+}
+
+test "a name that's no candidate's is reported before there being no tie" with scenarios {
+  with_count(() => expect_refused("decide count --drop Di", "no candidate is named Di"))
 }
 
 test "of two rulings on one tie, only one is taken" with scenarios {
@@ -253,6 +272,15 @@ test "an elimination that the chair didn't choose can't be taken back" with scen
 test "taking back a tie ruling can't unseat a winner" with scenarios {
   with_wrong_ruling(() => {
     expect tell("Pat", "y").stdout.ends_with("Ann is elected.\n")
+    expect_refused("undecide count", too_late)
+  })
+}
+
+test "a tie ruling can't be taken back once it has elected the other who was tied" with scenarios {
+  with_tie(() => {
+    reach_tie()
+    _ = output_of("decide count --drop Bo")
+    expect tell("Pat", "y").stdout.ends_with("Cy is elected.\n")
     expect_refused("undecide count", too_late)
   })
 }
