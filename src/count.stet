@@ -27,13 +27,36 @@ const unnumbered = 0
 
 pub data LapsedClaim { ticket: Ticket, reason: Lapse }
 
-// A count's rounds and eliminations as they were when the chair sent it back. The first `kept` of
-// each still stood, and so did the next round if it only went back to that round's tie. The rest
-// were set aside.
-pub data Attempt { rounds: List<Round>, dropped: List<Candidate>, kept: Size, to_tie: Bool = false }
+// Why the chair sent a count back to a round. A new reading has that round counted afresh, while
+// taking back a tie ruling leaves it standing, at its tie.
+pub type Cause = new_reading | taking_back
 
+// A count's rounds and eliminations as they were when the chair sent it back to the round at
+// position `back_to`. Those before that round still stood, and those after it were set aside.
+pub type Attempt {
+  pub readonly rounds: List<Round>,
+  pub readonly dropped: List<Candidate>,
+  pub readonly back_to: Size,
+  to_tie: Bool = false,  // This is only how count.json saves the cause.
+}
+
+pub Attempt is Equal
+pub Attempt is Json { back_to as "kept" }
+
+fn Attempt.new(rounds: [Round], dropped: [Candidate], back_to: Size, cause: Cause) -> Attempt {
+  Attempt { rounds, dropped, back_to, to_tie: cause is :taking_back }
+}
+
+pub fn Attempt.cause(self) -> Cause {
+  if @to_tie { :taking_back } else { :new_reading }
+}
+
+// How many rounds the next attempt began with.
 pub fn Attempt.rounds_kept(self) -> Size {
-  if @to_tie { @kept + 1 } else { @kept }
+  match @cause() {
+    :new_reading => @back_to
+    :taking_back => @back_to + 1
+  }
 }
 
 // `rounds` has the rounds that are over, and `dropped` has who went out after each. The last of
@@ -63,8 +86,9 @@ pub type Count {
   // allow(slow-guard): it reads each posted number about twice.
   claim every attempt in @earlier {
     obeys_rules(attempt.rounds, attempt.dropped)
-      and attempt.kept < attempt.rounds.size
-      and (not attempt.to_tie or is_tie_ruling(attempt.rounds, attempt.dropped, attempt.kept))
+      and attempt.back_to < attempt.rounds.size
+      and (attempt.cause() is :new_reading
+        or is_tie_ruling(attempt.rounds, attempt.dropped, attempt.back_to))
       and every round in attempt.rounds {
         covers_all(round.postings, @election) and round.totals.total() == @election.cast
       }
@@ -178,9 +202,9 @@ pub spec fn is_tie_ruling(rounds: [Round], dropped: [Candidate], at: Int) -> Boo
 }
 
 spec fn Attempt.leads_to(self, rounds: [Round], dropped: [Candidate]) -> Bool {
-  @kept <= dropped.size
+  @back_to <= dropped.size
     and (every at in 0..@rounds_kept() { rounds.get(at) == @rounds.get(at) })
-    and every at in 0..@kept { dropped.get(at) == @dropped.get(at) }
+    and every at in 0..@back_to { dropped.get(at) == @dropped.get(at) }
 }
 
 fn ranks_candidates(ballot: Ballot, election: Election) -> Bool {
@@ -276,7 +300,7 @@ pub fn Count.minutes_on(self, bundle: Size) -> List<Minute> {
 // How often the chair has ruled on a ballot, or taken back a tie ruling.
 pub fn Count.rulings_made(self) -> Size {
   @minutes.count(minute => minute.act is not :challenged(_))
-    + @earlier.count(attempt => attempt.to_tie)
+    + @earlier.count(attempt => attempt.cause() is :taking_back)
 }
 
 pub fn Count.holds(self, ticket: Ticket) -> Bool {
@@ -493,7 +517,7 @@ pub fn Count.take_back(edit self) {
   }
 
   claim if succeeds {
-    @verdict() is some(:tied(_)) and @earlier.last()?.to_tie == true
+    @verdict() is some(:tied(_)) and @earlier.last()?.cause() == :taking_back
   }
 
   // Nothing that was counted under the ruling is left, and no claim made so far can be posted.
@@ -505,7 +529,7 @@ pub fn Count.take_back(edit self) {
 
   tie = @latest_tie_ruling() else fail TakeBackRefusal.no_ruling
   if @is_over() { fail TakeBackRefusal.count_over }
-  @go_back(tie, to_tie: true)
+  @go_back(tie, :taking_back)
 }
 
 // Returns its position in `dropped`.
@@ -572,7 +596,7 @@ pub fn Count.rule(
 
   minute = Minute { place, quoted, act: :reads(reading), stage: @stage() }
   changed = @first_difference(minutes.reading_of(@minutes, place) else sealed, reading)
-  if changed is some(kept) { @go_back(kept, to_tie: false) }
+  if changed is some(at) { @go_back(at, :new_reading) }
   @record(minute)
   changed is not none
 }
@@ -606,16 +630,15 @@ fn Count.first_difference(self, one: Ballot, other: Ballot) -> Size? {
   none
 }
 
-// Sets aside all the work in hand, and goes back to the start of the round after the first `kept`,
-// or else to the tie that it ended in.
-fn Count.go_back(edit self, kept: Size, to_tie: Bool) {
-  require kept < @rounds.size
-  proved require not to_tie or is_tie_ruling(@rounds, @dropped, kept)
+// Sets aside all the work in hand, and goes back to the round at this position.
+fn Count.go_back(edit self, back_to: Size, cause: Cause) {
+  require back_to < @rounds.size
+  proved require cause is :new_reading or is_tie_ruling(@rounds, @dropped, back_to)
 
   for bundle in 0..@slots.size { @set_aside(bundle) }
-  attempt = Attempt { rounds: @rounds, dropped: @dropped, kept, to_tie }
+  attempt = Attempt.new(@rounds, @dropped, back_to, cause)
   @rounds.truncate(attempt.rounds_kept())
-  @dropped.truncate(kept)
+  @dropped.truncate(back_to)
   @earlier.push(attempt)
 }
 

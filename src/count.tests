@@ -233,7 +233,7 @@ test "a ruling sends the count back to the first round in which its ballot chang
     var count = copy was
     expect count.rule(first_ballot, "Cy > Ann", :ranked([2, 0]), reading)
     expect count.rounds == was.rounds[..kept] and count.dropped == was.dropped[..kept]
-    expect count.earlier == [Attempt { rounds: was.rounds, dropped: was.dropped, kept }]
+    expect count.earlier == [Attempt.new(was.rounds, was.dropped, kept, :new_reading)]
     expect count.verdict() is none and count.ticket_for(0).round == kept + 1
   }
 }

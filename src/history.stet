@@ -1,5 +1,5 @@
 // What has happened in a count, in order. The sheet shows it, and the audit recounts it.
-import ./count { Count, is_tie_ruling }
+import ./count { Cause, Count, is_tie_ruling }
 import ./minutes { Minute, Stage }
 import ./reconcile { Round }
 import ./tally { Candidate }
@@ -10,8 +10,14 @@ pub data PastRound { attempt: Size, round: Round, previous: Round?, dropped: Lis
 
 pub fn PastRound.number(self) -> Int { @dropped.size + 1 }
 
-// `went_back` has a position in the count's earlier attempts.
-pub type Event = round_ended(PastRound) | tie_broken(Candidate) | minuted(Minute) | went_back(Size)
+// The last two end an attempt, whose number they have. A new reading's minute comes just before its
+// `recount_ordered`.
+pub type Event =
+  | round_ended(PastRound)
+  | tie_broken(Candidate)
+  | minuted(Minute)
+  | recount_ordered(attempt: Size)
+  | tie_reopened(attempt: Size)
 
 // An event, and how far the count had got just after it.
 data Dated { stage: Stage, event: Event }
@@ -24,7 +30,10 @@ pub fn of(state: Count) -> List<Event> {
   }
 
   // Nor is any going back, or anyone whom the chair dropped, even if that no longer stands.
-  claim every number in 0..state.earlier.size { result.has(:went_back(number)) }
+  claim every number, attempt in state.earlier {
+    any event in result { is_end_of(event, number, attempt.cause()) }
+  }
+
   claim every number in 0..=state.earlier.size {
     every at, loser in state.dropped_in(number) {
       if is_tie_ruling(state.rounds_of(number), state.dropped_in(number), at) {
@@ -39,12 +48,17 @@ pub fn of(state: Count) -> List<Event> {
     invariant has_rulings(all, state.rounds_of(number), state.dropped_in(number), start.dropped)
     invariant every done, past in state.earlier[..number] {
       has_rulings(all, past.rounds, past.dropped, past.dropped.size)
-        and any dated in all { dated.event == :went_back(done) }
+        and any dated in all { is_end_of(dated.event, done, past.cause()) }
     }
 
     add_rounds(edit all, start, attempt.rounds, attempt.dropped)
-    start = Stage { attempt: number + 1, rounds: attempt.rounds_kept(), dropped: attempt.kept }
-    all.push(Dated { stage: start, event: :went_back(number) })
+    start = Stage { attempt: number + 1, rounds: attempt.rounds_kept(), dropped: attempt.back_to }
+    end: Event = match attempt.cause() {
+      :new_reading => :recount_ordered(number)
+      :taking_back => :tie_reopened(number)
+    }
+
+    all.push(Dated { stage: start, event: end })
   }
 
   add_rounds(edit all, start, state.rounds, state.dropped)
@@ -128,4 +142,12 @@ spec fn is_round(event: Event, rounds: [Round], dropped: [Candidate], at: Int) -
     and rounds.get(at) == past.round
     and past.dropped.size == at
     and past.dropped.is_prefix_of(dropped)
+}
+
+spec fn is_end_of(event: Event, attempt: Int, cause: Cause) -> Bool {
+  match event {
+    :recount_ordered(number) => number == attempt and cause is :new_reading
+    :tie_reopened(number) => number == attempt and cause is :taking_back
+    else => false
+  }
 }

@@ -1,5 +1,5 @@
 // The commands of whoever runs the meeting. Each returns the text to print.
-import ./count { Count }
+import ./count { Attempt, Count }
 import ./election { Election, Name }
 import ./minutes { Place, Quotation }
 import ./notation { means, trimmed }
@@ -97,7 +97,7 @@ pub fn undecide(folder: Store) -> Text {
 
   folder.update((edit state) => {
     state.take_back() catch reason { fail Problem { message: reason.message } }
-    last_going_back(state)
+    wording.taking_back(state.election, last_attempt(state))
   })
 }
 
@@ -170,7 +170,7 @@ pub fn rule(folder: Store, bundle: Str, line: Int, ranking: Str, said_only: Bool
 
     // allow(slow-guard): it only loops over one ballot's choices.
     went_back = state.rule(paper.place, paper.quoted, paper.sealed, reading)
-    last_minute(state) + if went_back { last_going_back(state) } else { "" }
+    last_minute(state) + if went_back { wording.recount(last_attempt(state)) } else { "" }
   })
 }
 
@@ -209,6 +209,4 @@ fn last_minute(state: Count) -> Text {
   wording.minute(state.election, state.minutes[state.minutes.size - 1])
 }
 
-fn last_going_back(state: Count) -> Text {
-  wording.going_back(state.election, state.earlier[state.earlier.size - 1])
-}
+fn last_attempt(state: Count) -> read Attempt { state.earlier[state.earlier.size - 1] }

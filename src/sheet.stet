@@ -16,17 +16,19 @@ pub fn write(state: Count) -> Text {
       :tie_broken(loser) =>
         "  By the chair's ruling, {state.election.candidates[loser]} is eliminated.\n"
       :minuted(minute) => "\n{wording.minute(state.election, minute)}"
-      :went_back(number) => {
-        attempt = state.earlier[number]
-        gap = if attempt.to_tie { "\n" } else { "" }  // Otherwise it's part of a ballot's ruling.
-        gap
-          + wording.going_back(state.election, attempt)
-          + wording.lapsed_claims(state, number, attempt.rounds.size + 1)
-      }
+      :recount_ordered(attempt) =>
+        wording.recount(state.earlier[attempt]) + unfinished_round(state, attempt)
+      :tie_reopened(attempt) => "\n{wording.taking_back(state.election, state.earlier[attempt])}"
+        + unfinished_round(state, attempt)
     })
   }
 
   text
+}
+
+// The lapsed claims of the round that was open as this attempt ended.
+fn unfinished_round(state: Count, attempt: Size) -> Text {
+  wording.lapsed_claims(state, attempt, state.earlier[attempt].rounds.size + 1)
 }
 
 fn round_report(state: Count, past: PastRound) -> Text {

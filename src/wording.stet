@@ -57,11 +57,12 @@ pub fn ranking(poll: Election, reading: Ballot) -> Text {
   choices.map(choice => poll.candidates[choice]).join(" > ")
 }
 
-// The lines that say where the count went back to, as this attempt ended.
-pub fn going_back(poll: Election, attempt: Attempt) -> Text {
-  at = attempt.kept
-  if not attempt.to_tie { return "The count goes back to round {at + 1}.\n" }
+// The line for an attempt that a new reading ended.
+pub fn recount(attempt: Attempt) -> Text { "The count goes back to round {attempt.back_to + 1}.\n" }
 
+// The lines for an attempt that ended as a tie ruling was taken back.
+pub fn taking_back(poll: Election, attempt: Attempt) -> Text {
+  at = attempt.back_to
   :tied(group) = Verdict.of(attempt.rounds[at].totals.votes, attempt.dropped[..at])
     else panic("only a tie ruling is taken back")
   loser = poll.candidates[attempt.dropped[at]]
