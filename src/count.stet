@@ -8,7 +8,7 @@ import ./tally { Ballot, Candidate, Tally, pile_of }
 import ./verdict { Verdict, ends_count, has_majority, is_last, stops_count }
 
 // A teller's claim on one bundle, for one round. No two tickets of a count have the same number.
-// `attempt` is how many times the count had gone back, since a round may be counted again.
+// It has its attempt's number too, since a round may be counted again.
 pub data Ticket { number: Size, teller: Name, round: Size, bundle: Size, attempt: Size = 0 }
 
 // How far a bundle has got in the open round.
@@ -61,6 +61,7 @@ pub fn Attempt.rounds_kept(self) -> Size {
 
 // `rounds` has the rounds that are over, and `dropped` has who went out after each. The last of
 // them has nobody if it decided the count, or ended in a tie. Otherwise the next round is open.
+// Both are the current attempt's, and `earlier` has the attempts that the chair sent back.
 pub type Count {
   pub readonly election: Election,
   pub readonly rounds: List<Round>,
@@ -271,6 +272,9 @@ pub fn Count.is_over(self) -> Bool { @verdict() is some(:elected(_) | :no_votes)
 // The number of the open round, or of the one that would be opened next.
 pub fn Count.round_number(self) -> Int { @rounds.size + 1 }
 
+// The number of the current attempt. The first is 0, and each going back begins another.
+pub fn Count.attempt_number(self) -> Size { @earlier.size }
+
 pub fn Count.open_challenges(self) -> List<Minute> { minutes.open_challenges(@minutes) }
 
 pub fn Count.has_open_challenge(self) -> Bool {
@@ -323,15 +327,15 @@ pub spec fn Count.is_spent(self, ticket: Ticket) -> Bool {
 pub spec fn Count.continues(self, was: Count) -> Bool {
   @election == was.election
     and was.earlier.is_prefix_of(@earlier)
-    and was.rounds.is_prefix_of(@rounds_of(was.earlier.size))
-    and was.dropped.is_prefix_of(@dropped_in(was.earlier.size))
+    and was.rounds.is_prefix_of(@rounds_of(was.attempt_number()))
+    and was.dropped.is_prefix_of(@dropped_in(was.attempt_number()))
     and was.lapsed.is_prefix_of(@lapsed)
     and was.minutes.is_prefix_of(@minutes)
     and (every ticket: Ticket {
       if was.is_spent(ticket) { @is_spent(ticket) }
     })
     and every bundle, slot in was.slots {
-      kept = @posting_for(was.earlier.size, was.rounds.size, bundle)
+      kept = @posting_for(was.attempt_number(), was.rounds.size, bundle)
       match slot {
         :waiting => true
         :claimed(ticket) => @is_current(ticket)
@@ -351,7 +355,7 @@ spec fn Count.has_set_aside(self, was: Count, bundle: Int, teller: Name) -> Bool
       and entry.reason is :set_aside
       and entry.ticket.teller == teller
       and entry.ticket.bundle == bundle
-      and entry.ticket.attempt == was.earlier.size
+      and entry.ticket.attempt == was.attempt_number()
       and entry.ticket.round == was.rounds.size + 1
   }
 }
@@ -371,7 +375,7 @@ pub proof fn continues_across(first: Count, second: Count, third: Count) {
 // `at` is a position in that attempt's rounds, or their size for the open round.
 spec fn Count.posting_for(self, attempt: Int, at: Int, bundle: Int) -> Posting? {
   if @rounds_of(attempt).get(at) is some(round) { return round.postings.get(bundle) }
-  if attempt == @earlier.size and @slots.get(bundle) is some(:posted(posting)) {
+  if attempt == @attempt_number() and @slots.get(bundle) is some(:posted(posting)) {
     posting
   } else {
     none
@@ -402,7 +406,7 @@ pub fn Count.claim_bundle(edit self, bundle: Size, teller: Name) -> Ticket? {
     teller,
     round: @round_number(),
     bundle,
-    attempt: @earlier.size,
+    attempt: @attempt_number(),
   }
 
   @tickets_issued = ticket.number
@@ -643,7 +647,7 @@ fn Count.go_back(edit self, back_to: Size, cause: Cause) {
 }
 
 fn Count.stage(self) -> Stage {
-  Stage { attempt: @earlier.size, rounds: @rounds.size, dropped: @dropped.size }
+  Stage { attempt: @attempt_number(), rounds: @rounds.size, dropped: @dropped.size }
 }
 
 fn Count.record(edit self, minute: Minute) {
@@ -666,7 +670,7 @@ fn Count.set_aside(edit self, bundle: Size) {
       teller: posting.teller,
       round: @round_number(),
       bundle,
-      attempt: @earlier.size,
+      attempt: @attempt_number(),
     }
   }
 

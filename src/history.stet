@@ -34,7 +34,7 @@ pub fn of(state: Count) -> List<Event> {
     any event in result { is_end_of(event, number, attempt.cause()) }
   }
 
-  claim every number in 0..=state.earlier.size {
+  claim every number in 0..=state.attempt_number() {
     every at, loser in state.dropped_in(number) {
       if is_tie_ruling(state.rounds_of(number), state.dropped_in(number), at) {
         result.has(:tie_broken(loser))

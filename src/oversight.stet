@@ -32,7 +32,7 @@ pub fn status(folder: Store) -> Text {
 
   headline
     + wording.indented_table(rows, [:left, :right])
-    + wording.lapsed_claims(state, state.earlier.size, state.round_number())
+    + wording.lapsed_claims(state, state.attempt_number(), state.round_number())
     + challenges
 }
 

@@ -139,7 +139,7 @@ fn Teller.count_bundle(edit self, hold: Hold) -> Answer {
 // Whether the tally that a teller was shown is out of date, so that their no says nothing about the
 // next one.
 fn is_overtaken(hold: Hold, now: Count) -> Bool {
-  now.earlier.size != hold.ticket.attempt
+  now.attempt_number() != hold.ticket.attempt
     or now.minutes_on(hold.ticket.bundle) != hold.state.minutes_on(hold.ticket.bundle)
 }
 
