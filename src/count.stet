@@ -570,15 +570,18 @@ pub fn Count.let_stand(edit self, place: Place, quoted: Quotation) -> Bool {
   true
 }
 
+// What a new reading does to the rounds that are over.
+pub type Effect = rounds_stand | went_back
+
 // Gives a ballot a new reading. If that moves it to another pile in a round that's over, the count
-// goes back to the earliest such round, and this returns true.
+// goes back to the earliest such round.
 pub fn Count.rule(
   edit self,
   place: Place,
   quoted: Quotation,
   sealed: Ballot,
   reading: Ballot,
-) -> Bool {
+) -> Effect {
   require place.bundle < @slots.size, ranks_candidates(reading, @election)
   claim @adds(old self, place, :reads(reading)) and not @is_challenged(place)
 
@@ -588,7 +591,7 @@ pub fn Count.rule(
 
   // The count only goes back to a round in which it wasn't, and every bundle is then counted
   // afresh.
-  claim if result {
+  claim if result is :went_back {
     @rounds.size < old @rounds.size
       and @rounds == (old @rounds)[..@rounds.size]
       and @dropped == (old @dropped)[..@rounds.size]
@@ -602,7 +605,7 @@ pub fn Count.rule(
   changed = @first_difference(minutes.reading_of(@minutes, place) else sealed, reading)
   if changed is some(at) { @go_back(at, :new_reading) }
   @record(minute)
-  changed is not none
+  if changed is none { :rounds_stand } else { :went_back }
 }
 
 // Whether this count has just one minute more than `was`, which is this one.

@@ -231,7 +231,7 @@ test "a ruling sends the count back to the first round in which its ballot chang
   ]
   for (reading, kept) in cases {
     var count = copy was
-    expect count.rule(first_ballot, "Cy > Ann", :ranked([2, 0]), reading)
+    expect count.rule(first_ballot, "Cy > Ann", :ranked([2, 0]), reading) == :went_back
     expect count.rounds == was.rounds[..kept] and count.dropped == was.dropped[..kept]
     expect count.earlier == [Attempt.new(was.rounds, was.dropped, kept, :new_reading)]
     expect count.verdict() is none and count.ticket_for(0).round == kept + 1
@@ -240,15 +240,15 @@ test "a ruling sends the count back to the first round in which its ballot chang
 
 test "rounds stand if the ballot stays in the piles that its latest reading put it in" {
   var count = decided_count()
-  expect not count.rule(first_ballot, "Cy > Ann", :ranked([2, 0]), :ranked([2, 0, 1]))
+  expect count.rule(first_ballot, "Cy > Ann", :ranked([2, 0]), :ranked([2, 0, 1])) == :rounds_stand
   expect count.verdict() == :elected(0)
 
   count = new_count()
-  expect not count.rule(first_ballot, "Boo", :invalid, :ranked([1]))
+  expect count.rule(first_ballot, "Boo", :invalid, :ranked([1])) == :rounds_stand
   count.post_votes(0, [2, 1, 2])
   count.post_votes(1, [2, 3, 0])
-  expect not count.rule(first_ballot, "Bo", :invalid, :ranked([1, 0]))
-  expect count.rule(first_ballot, "Bo > Ann", :invalid, :invalid)
+  expect count.rule(first_ballot, "Bo", :invalid, :ranked([1, 0])) == :rounds_stand
+  expect count.rule(first_ballot, "Bo > Ann", :invalid, :invalid) == :went_back
 }
 
 test "going back sets aside every bundle's work in order, and none of it is counted" {
@@ -257,7 +257,7 @@ test "going back sets aside every bundle's work in order, and none of it is coun
   count.post_votes(1, [2, 3, 0])
   count.post_votes(1, [2, 3, 0])
   late = count.ticket_for(0, "Sam")
-  expect count.rule(first_ballot, "Ann", :ranked([0]), :ranked([1]))
+  expect count.rule(first_ballot, "Ann", :ranked([0]), :ranked([1])) == :went_back
   expect count.lapsed.map(entry => entry.ticket.teller) == ["Sam", "Pat"]
   expect count.slots == [:waiting, :waiting]
 
@@ -291,14 +291,14 @@ test "a decided count's tie ruling can only be taken back once a new reading has
   var count = decided_count()
   expect count.take_back() fails :count_over
   expect count == decided_count()
-  expect count.rule(first_ballot, "Cy > Ann", :ranked([2, 0]), :ranked([2, 1]))
+  expect count.rule(first_ballot, "Cy > Ann", :ranked([2, 0]), :ranked([2, 1])) == :went_back
   count.take_back()
   expect count.verdict() == :tied([1, 2])
 }
 
 test "a tie ruling that was set aside can't be taken back" {
   var count = decided_count()
-  expect count.rule(first_ballot, "Cy > Ann", :ranked([2, 0]), :ranked([1]))
+  expect count.rule(first_ballot, "Cy > Ann", :ranked([2, 0]), :ranked([1])) == :went_back
   expect count.take_back() fails :no_ruling
   count.post_votes(0, [2, 1, 2])
   count.post_votes(1, [2, 3, 0])

@@ -169,8 +169,11 @@ pub fn rule(folder: Store, bundle: Str, line: Int, ranking: Str, said_only: Bool
     }
 
     // allow(slow-guard): it only loops over one ballot's choices.
-    went_back = state.rule(paper.place, paper.quoted, paper.sealed, reading)
-    last_minute(state) + if went_back { wording.recount(last_attempt(state)) } else { "" }
+    effect = state.rule(paper.place, paper.quoted, paper.sealed, reading)
+    match effect {
+      :rounds_stand => last_minute(state)
+      :went_back => last_minute(state) + wording.recount(last_attempt(state))
+    }
   })
 }
 

@@ -121,6 +121,7 @@ test "a round that's set aside stays on the sheet, and its replacement follows" 
   state.post(first, Tally { votes: [1, 0] })
   before = write(state)
   expect state.rule(Place { bundle: 0, line: 1 }, "ann", :ranked([0]), :ranked([1, 0]))
+    == :went_back
   ruled = "{before}\nThe chair rules that east line 1, \"ann\", reads \"Bo > Ann\".\n"
     + "The count goes back to round 1.\n"
   expect write(state) == ruled
