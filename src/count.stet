@@ -484,18 +484,28 @@ pub fn Count.post(edit self, ticket: Ticket, tally: Tally) {
   @slots = List.filled(@slots.size, Slot.waiting)
 }
 
-// Carries out the chair's ruling on a tie, and opens the next round. Returns false unless the
-// candidate is one of those tied, and no challenge is open.
-pub fn Count.break_tie(edit self, loser: Candidate) -> Bool {
-  claim result
-    == old (@verdict() is some(:tied(group)) and group.has(loser) and not @has_open_challenge())
-  claim @rounds == old @rounds and @slots == old @slots and @lapsed == old @lapsed
-  claim if result { @dropped == old @dropped + [loser] } else { self == old self }
+pub type TieRefusal = challenge_open | no_such_candidate | no_tie | not_among(tied: List<Candidate>)
 
-  some(:tied(tied)) = @verdict() else return false
-  if not tied.has(loser) or @has_open_challenge() { return false }
+// Carries out the chair's ruling on a tie, and opens the next round. `named` is none if the name
+// that they gave is no candidate's.
+pub fn Count.break_tie(edit self, named: Candidate?) {
+  claim succeeds
+    == old (named is some(loser)
+      and @verdict() is some(:tied(group))
+      and group.has(loser)
+      and not @has_open_challenge())
+  claim @rounds == old @rounds and @slots == old @slots and @lapsed == old @lapsed
+  claim if fails {
+    self == old self
+  } else {
+    named is some(loser) and @dropped == old @dropped + [loser]
+  }
+
+  if @has_open_challenge() { fail TieRefusal.challenge_open }
+  loser = named else fail TieRefusal.no_such_candidate
+  some(:tied(tied)) = @verdict() else fail TieRefusal.no_tie
+  if not tied.has(loser) { fail TieRefusal.not_among(tied) }
   @dropped.push(loser)
-  true
 }
 
 pub table TakeBackRefusal | message: Str {

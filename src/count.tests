@@ -77,15 +77,18 @@ test "a reassigned claim is never counted, even if the same teller gets the bund
 
 test "a tie stops the count until the chair drops one of those tied" {
   var count = new_count()
-  expect not count.break_tie(1)
+  expect count.break_tie(1) fails :no_tie
   count.post_votes(0, [2, 1, 2])
-  expect not count.break_tie(1)
+  expect count.break_tie(1) fails :no_tie
   count.post_votes(1, [2, 2, 1])
   expect count.verdict() == :tied([1, 2]) and count.claim_bundle(0, "Pat") is none
 
-  expect not count.break_tie(0)
-  expect count.break_tie(1) and count.dropped == [1]
-  expect not count.break_tie(2) and count.claim_bundle(0, "Pat")?.round == 2
+  expect count.break_tie(0) fails :not_among([1, 2])
+  expect count.break_tie(none) fails :no_such_candidate
+  count.break_tie(1)
+  expect count.dropped == [1]
+  expect count.break_tie(2) fails :no_tie
+  expect count.claim_bundle(0, "Pat")?.round == 2
 }
 
 // A count by hand, which shares no code with the real one: the loser's name is struck off every
@@ -149,7 +152,7 @@ fn Meeting.step(edit self, step: Step) {
       at = Size.of(@issued.size - 1 - back % 4) else return
       expect @count.release(@issued[at].0, :reassigned) == @good.swap_remove(at)
     }
-    :rule(loser) => _ = @count.break_tie(loser)
+    :rule(loser) => @count.break_tie(loser) catch _ {}
   }
 
   expect @count.rounds.size == @bundles_in / 3
@@ -215,7 +218,7 @@ fn decided_count() -> Count {
   var count = new_count()
   count.post_votes(0, [2, 1, 2])
   count.post_votes(1, [2, 2, 1])
-  expect count.break_tie(2)
+  count.break_tie(2)
   count.post_votes(0, [3, 2, 0])
   count.post_votes(1, [3, 2, 0])
   count
@@ -273,7 +276,7 @@ test "taking back a tie ruling keeps the tied round, and counts nothing from aft
   count.post_votes(0, [2, 1, 2])
   count.post_votes(1, [2, 2, 1])
   tied = copy count.rounds
-  expect count.break_tie(1)
+  count.break_tie(1)
   count.post_votes(1, [2, 0, 3])
   late = count.ticket_for(0, "Sam")
 
@@ -282,7 +285,8 @@ test "taking back a tie ruling keeps the tied round, and counts nothing from aft
   expect count.lapsed.map(entry => entry.ticket.teller) == ["Sam", "Pat"]
   expect count.take_back() fails :no_ruling
 
-  expect count.break_tie(each(1, 2)) and count.slots == [:waiting, :waiting]
+  count.break_tie(each(1, 2))
+  expect count.slots == [:waiting, :waiting]
   expect count.ticket_for(0, "Sam").round == late.round
   expect count.post(late, Tally { votes: [2, 0, 3] }) fails :set_aside
 }

@@ -1,5 +1,5 @@
 // The commands of whoever runs the meeting. Each returns the text to print.
-import ./count { Attempt, Count }
+import ./count { Attempt, Count, TieRefusal }
 import ./election { Election, Name }
 import ./minutes { Place, Quotation }
 import ./notation { means, trimmed }
@@ -67,26 +67,28 @@ pub fn decide(folder: Store, name: Str) -> Text {
 
   // If it says that someone is eliminated, the ruling is saved.
   claim if succeeds {
-    Count.break_tie returned true
-      and after Count.break_tie(changed, _) returned true {
+    Count.break_tie returned _
+      and after Count.break_tie(changed, _) returned _ {
         store.Locked.save(state: changed) returned _
       }
   }
 
   folder.update((edit state) => {
-    if state.has_open_challenge() {
-      fail Problem { message: "a challenge is open, so the chair has to rule on that first" }
-    }
-
-    loser = state.election.find_candidate(name)
-      else fail Problem { message: "no candidate is named {name}" }
-    some(:tied(tied)) = state.verdict() else fail Problem { message: "there's no tie to decide" }
-    if not state.break_tie(loser) {
-      fail Problem { message: "the tie is between {wording.name_list(state.election, tied)}" }
+    state.break_tie(state.election.find_candidate(name)) catch reason {
+      fail Problem { message: explain(reason, state.election, name) }
     }
 
     "{wording.headline(state)}\n"
   })
+}
+
+fn explain(reason: TieRefusal, poll: Election, name: Str) -> Text {
+  match reason {
+    :challenge_open => "a challenge is open, so the chair has to rule on that first"
+    :no_such_candidate => "no candidate is named {name}"
+    :no_tie => "there's no tie to decide"
+    :not_among(tied) => "the tie is between {wording.name_list(poll, tied)}"
+  }
 }
 
 pub fn undecide(folder: Store) -> Text {

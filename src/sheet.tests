@@ -97,7 +97,7 @@ test "each round adds to the sheet what an observer who follows every paper woul
       some(:no_votes) => "No ballot is valid, so nobody is elected."
       some(:tied(group)) => {
         loser = group[Int(rulings[out.size]) % group.size]
-        expect state.break_tie(loser)
+        state.break_tie(loser)
         tied = group.map(candidate => labels[candidate])
         "{tied[..tied.size - 1].join(", ")} and {tied[tied.size - 1]} are tied for last place. "
           + "The chair of the meeting decides.\nBy the chair's ruling, {names[loser]} is eliminated."

@@ -187,7 +187,7 @@ test "the sheet names the first false tally of a round that's over, and status d
 
       ticket = state.claim_bundle(at % 2, "Pat") else panic("the round is open")
       state.post(ticket, if is_forged { forged } else { honest })
-      _ = state.break_tie(2)  // Cy goes out, even if a forgery has made it a tie.
+      state.break_tie(2) catch _ {}  // Cy goes out, even if a forgery has made it a tie.
       before = run_command("sheet count")
       write_file("count/count.json", json.encode(state))
       shown = run_command("sheet count")
