@@ -11,6 +11,7 @@ import ./minutes
 import ./oversight
 import ./papers
 import ./problem { Problem }
+import ./prompt
 import ./sheet
 import ./spelling { for_new_counts }
 import ./store { Store }
@@ -20,7 +21,7 @@ import ./wording
 // A tally is only posted if it's the one that its teller has just been asked about, and said yes
 // to.
 claim before Count.post(_, ticket, counted) {
-  last teller.confirm(ticket: ticket, counted: counted) returned :yes
+  last prompt.confirm(ticket: ticket, counted: counted) returned :yes
 }
 
 // A tally that can be counted was made from a text with the SHA-256 of its own bundle, for this

@@ -1,6 +1,6 @@
 import system { FakeStdin, FakeStdout }
 import unix { FakeTerminal }
-import ./election { Bundle }
+import ./election { Bundle, Election }
 
 test "an answer is a whole word or its first letter, in any case" {
   expect read_answer(each("y", "yes", " YES\r")) == :yes
