@@ -14,8 +14,8 @@ import ./wording
 // chair rules on a ballot or takes back a tie ruling.
 data Dispute { round: Int, bundle: Size, rulings_made: Size }
 
-fn Dispute.new(state: Count, bundle: Size) -> Dispute {
-  Dispute { round: state.round_number(), bundle, rulings_made: state.rulings_made() }
+fn Dispute.new(state: Count, round: Int, bundle: Size) -> Dispute {
+  Dispute { round, bundle, rulings_made: state.rulings_made() }
 }
 
 type Teller { folder: Store, name: Name, disputed: Set<Dispute> = Set() }
@@ -71,16 +71,20 @@ fn Teller.claim_next(self, edit state: Count) -> Ticket? {
     every bundle in 0..state.slots.size {
       state.slots[bundle] is not :waiting
         or state.awaits_chair(bundle)
-        or @disputed.has(Dispute.new(state, bundle))
+        or @has_disputed(state, bundle)
     }
   }
 
   for bundle in 0..state.slots.size {
-    if @disputed.has(Dispute.new(state, bundle)) { continue }
+    if @has_disputed(state, bundle) { continue }
     if state.claim_bundle(bundle, @name) is some(ticket) { return ticket }
   }
 
   none
+}
+
+fn Teller.has_disputed(self, state: Count, bundle: Size) -> Bool {
+  @disputed.has(Dispute.new(state, state.round_number(), bundle))
 }
 
 // The folder isn't locked meanwhile, so the teller may take as long as they like.
@@ -118,12 +122,10 @@ fn Teller.count_bundle(edit self, hold: Hold) -> Answer {
     :yes => @post(hold, counted)
     :no => {
       now = @give_back(hold, :disputed)
+
+      // The no is about the tally that was shown, whose round may be over by now.
       if not is_overtaken(hold, now) {
-        @disputed.add(Dispute {
-          round: ticket.round,
-          bundle: ticket.bundle,
-          rulings_made: now.rulings_made(),
-        })
+        @disputed.add(Dispute.new(now, ticket.round, ticket.bundle))
       }
     }
     :quit => _ = @give_back(hold, :left)
