@@ -125,12 +125,39 @@ pub fn Store.update<R: Owned, E>(self, change: fn(edit Count) -> R fails E) -> R
 // dies.
 pub type Hold { pub readonly ticket: Ticket, pub readonly state: Count, lock: io.File }
 
-// `idle` has the count, which has no bundle for this teller.
-pub type Offer = claimed(Hold) | idle(Count)
+// Whether the tally of this claim is out of date, as the count has gone back since it was made, or
+// its bundle has had a challenge or a ruling.
+pub fn Hold.is_out_of_date(self, now: Count) -> Bool {
+  now.attempt_number() != @ticket.attempt
+    or now.minutes_on(@ticket.bundle) != @state.minutes_on(@ticket.bundle)
+}
 
-pub const different_count = Problem {
+// A restored copy of this count has the same election, and may have issued the same ticket after
+// the chair ruled another way. In the count that issued it, those rulings would have voided it.
+pub fn Hold.check_belongs_to(self, now: Count) {
+  check_same_count(now, @state.election)
+  if now.holds(@ticket) and (now.dropped != @state.dropped or @is_out_of_date(now)) {
+    fail different_count
+  }
+}
+
+// At any time, someone may put another count in the place of the one that a teller joined. It takes
+// three checks to cover that:
+// - Store.claim_bundle's keeps the teller from claiming a bundle in it.
+// - Hold.check_belongs_to's keeps their answer out of it. The folder isn't locked while they're at
+//   the prompt, and the other count may have just the same ticket.
+// - teller.work's gives the real reason when a step that takes no lock, such as reading a bundle,
+//   fails because of it.
+pub fn check_same_count(now: Count, joined: Election) {
+  if now.election != joined { fail different_count }
+}
+
+const different_count = Problem {
   message: "the folder now holds a different count, so nothing was posted",
 }
+
+// `idle` has the count, which has no bundle for this teller.
+pub type Offer = claimed(Hold) | idle(Count)
 
 // Takes back the bundles of any tellers who have gone, and then lets `choose` claim one. It does
 // neither unless the count is the one that the teller joined.
@@ -143,7 +170,7 @@ pub fn Store.claim_bundle(self, joined: Election, choose: fn(edit Count) -> Tick
 
   locked = @lock()
   was = @load_locked(locked)
-  if was.election != joined { fail different_count }
+  check_same_count(was, joined)
 
   // Each change below continues the last, so what's saved continues what was read.
   var state = copy was

@@ -29,8 +29,7 @@ pub fn work(folder: Store, name: Name) {
 
   joined = folder.load().election
   work_on(joined, folder, name) catch failure {
-    // Any step may fail if the count has been removed or replaced, and then that's what to report.
-    if folder.load().election != joined { fail store.different_count }
+    store.check_same_count(folder.load(), joined)
     fail failure
   }
 }
@@ -124,7 +123,7 @@ fn Teller.count_bundle(edit self, hold: Hold) -> Answer {
       now = @give_back(hold, :disputed)
 
       // The no is about the tally that was shown, whose round may be over by now.
-      if not is_overtaken(hold, now) {
+      if not hold.is_out_of_date(now) {
         @disputed.add(Dispute.new(now, ticket.round, ticket.bundle))
       }
     }
@@ -134,17 +133,10 @@ fn Teller.count_bundle(edit self, hold: Hold) -> Answer {
   answer
 }
 
-// Whether the tally that a teller was shown is out of date, so that their no says nothing about the
-// next one.
-fn is_overtaken(hold: Hold, now: Count) -> Bool {
-  now.attempt_number() != hold.ticket.attempt
-    or now.minutes_on(hold.ticket.bundle) != hold.state.minutes_on(hold.ticket.bundle)
-}
-
 fn Teller.post(self, hold: Hold, counted: Tally) {
   ticket = hold.ticket
   after = @folder.update((edit now) => {
-    check_same_count(now, hold)
+    hold.check_belongs_to(now)
     proof minutes.only_own_minutes_matter(ticket.bundle, now.minutes, hold.state.minutes)
     now.post(ticket, counted)
     copy now
@@ -164,21 +156,13 @@ fn Teller.post(self, hold: Hold, counted: Tally) {
 // Returns the count as that left it.
 fn Teller.give_back(self, hold: Hold, reason: Lapse) -> Count {
   after = @folder.update((edit now) => {
-    check_same_count(now, hold)
+    hold.check_belongs_to(now)
     _ = now.release(hold.ticket, reason)
     copy now
   })
 
   say("Not posted. The bundle is left for another teller.")
   after
-}
-
-// Someone may have removed the folder and opened a new count there, with the same ticket numbers.
-// Or they may have restored a copy of this one, in which the chair then ruled another way.
-fn check_same_count(now: Count, hold: Hold) {
-  has_other_rulings =
-    now.holds(hold.ticket) and (now.dropped != hold.state.dropped or is_overtaken(hold, now))
-  if now.election != hold.state.election or has_other_rulings { fail store.different_count }
 }
 
 fn say(line: Str) { io.write_stdout("{line}\n") }
