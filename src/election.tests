@@ -63,7 +63,7 @@ test "every spelling of a name means that candidate or bundle, and can't be anot
     for written in spellings {
       expect poll.find_candidate(written) == person and poll.find_bundle(written) == person
       expect papers.read(written, names, poll.spelling).ballots == [:ranked([person])]
-      expect papers.read_one(
+      expect papers.read_ruling(
         "{names[person]} > {written}",
         names,
         poll.spelling,

@@ -112,9 +112,9 @@ pub fn challenge(folder: Store, bundle: Str, line: Int, by: Name) -> Text {
   }
 
   folder.update((edit state) => {
-    paper = find_paper(folder, state, bundle, line)
-    if not state.challenge(paper.place, paper.quoted, by) {
-      fail refusal(state.election, paper.place, "is already challenged")
+    ballot = ballot_named(folder, state, bundle, line)
+    if not state.challenge(ballot.place, ballot.quoted, by) {
+      fail refusal(state.election, ballot.place, "is already challenged")
     }
 
     last_minute(state)
@@ -130,9 +130,9 @@ pub fn let_stand(folder: Store, bundle: Str, line: Int) -> Text {
   }
 
   folder.update((edit state) => {
-    paper = find_paper(folder, state, bundle, line)
-    if not state.let_stand(paper.place, paper.quoted) {
-      fail refusal(state.election, paper.place, "isn't challenged")
+    ballot = ballot_named(folder, state, bundle, line)
+    if not state.let_stand(ballot.place, ballot.quoted) {
+      fail refusal(state.election, ballot.place, "isn't challenged")
     }
 
     last_minute(state)
@@ -160,7 +160,7 @@ pub fn rule(folder: Store, bundle: Str, line: Int, ranking: Str, said_only: Bool
   }
 
   folder.update((edit state) => {
-    paper = find_paper(folder, state, bundle, line)
+    ballot = ballot_named(folder, state, bundle, line)
     reading = read_ranking(state.election, ranking)
 
     // One name is all that the shell leaves of a ranking that has no quotes.
@@ -171,7 +171,7 @@ pub fn rule(folder: Store, bundle: Str, line: Int, ranking: Str, said_only: Bool
     }
 
     // allow(slow-guard): it only loops over one ballot's choices.
-    effect = state.rule(paper.place, paper.quoted, paper.sealed, reading)
+    effect = state.rule(ballot.place, ballot.quoted, ballot.sealed, reading)
     match effect {
       :rounds_stand => last_minute(state)
       :went_back => last_minute(state) + wording.recount(last_attempt(state))
@@ -180,7 +180,7 @@ pub fn rule(folder: Store, bundle: Str, line: Int, ranking: Str, said_only: Bool
 }
 
 fn read_ranking(poll: Election, ranking: Str) -> Ballot {
-  reading = papers.read_one(ranking, poll.candidates, poll.spelling) catch flaw {
+  reading = papers.read_ruling(ranking, poll.candidates, poll.spelling) catch flaw {
     fail Problem { message: "the ranking is invalid, as {flaw.message}" }
   }
 
@@ -188,22 +188,20 @@ fn read_ranking(poll: Election, ranking: Str) -> Ballot {
 }
 
 // A ballot that a command names.
-data Paper { place: Place, sealed: Ballot, quoted: Quotation }
+data NamedBallot { place: Place, sealed: Ballot, quoted: Quotation }
 
-fn find_paper(folder: Store, state: Count, bundle: Str, line: Int) -> Paper {
+fn ballot_named(folder: Store, state: Count, bundle: Str, line: Int) -> NamedBallot {
   poll = state.election
   place = Place { bundle: bundle_named(poll, bundle), line }
   text = folder.read_bundle(poll.bundles[place.bundle])
-  written =
-    papers.ballot_line(text, line, poll.spelling) else fail refusal(poll, place, "isn't a ballot")
-  sealed = (papers.read_one(written, poll.candidates, poll.spelling) catch _ { Ballot.invalid })
-    else panic("it's a ballot line")
+  found = papers.read_line(text, line, poll.candidates, poll.spelling)
+    else fail refusal(poll, place, "isn't a ballot")
   shown: Text = match minutes.reading_of(state.minutes, place) {
     some(reading) => wording.ranking(poll, reading)
-    none => poll.spelling.trim(written)
+    none => found.written
   }
 
-  Paper { place, sealed, quoted: wording.quotation(shown) }
+  NamedBallot { place, sealed: found.ballot, quoted: wording.quotation(shown) }
 }
 
 fn refusal(poll: Election, place: Place, reason: Str) -> Problem {

@@ -108,7 +108,7 @@ pub fn Papers.amend(edit self, line: Int, reading: Ballot) {
 
 // Reads what the chair says that a ballot is. Returns none unless that's one ballot line, and fails
 // with its flaw unless it's valid or blank.
-pub fn read_one(text: Str, candidates: [Text], spelling: Spelling) -> Ballot? {
+pub fn read_ruling(text: Str, candidates: [Text], spelling: Spelling) -> Ballot? {
   claim if succeeds and result is some(ballot) {
     means(trimmed(text, spelling), ballot, candidates, spelling)
   }
@@ -119,12 +119,18 @@ pub fn read_one(text: Str, candidates: [Text], spelling: Spelling) -> Ballot? {
   Ballot.ranked(roll.read_ranking(line)) catch :blank { Ballot.invalid }
 }
 
-// Returns a line, untrimmed, or none unless it's a ballot. The first is number 1.
-pub fn ballot_line(text: Str, number: Int, spelling: Spelling) -> Str? {
+// A ballot, and its line as that's written, once it has been trimmed.
+pub data BallotLine { written: Str, ballot: Ballot }
+
+// Reads one line of a bundle. The first is number 1. Returns none unless it's a ballot.
+pub fn read_line(text: Str, number: Int, candidates: [Text], spelling: Spelling) -> BallotLine? {
   lines = text.lines()
   if not 1 <= number <= lines.size { return none }
-  line = lines[number - 1]
-  if has_ballot(spelling.trim(line)) { line } else { none }
+  written = spelling.trim(lines[number - 1])
+  if not has_ballot(written) { return none }
+  var roll = Roll.new(candidates, spelling)
+  ballot = Ballot.ranked(roll.read_ranking(written)) catch _ { Ballot.invalid }
+  BallotLine { written, ballot }
 }
 
 fn has_ballot(line: Str) -> Bool { not line.is_empty() and not line.starts_with("#") }

@@ -71,7 +71,7 @@ test "amending a ballot is like retyping its line" {
   var papers = read(lines.join("\n"), names, spelling)
   for _ in 0..2 {
     (number, typed) = (each(2, 4, 5, 6), each("-", "zoë>ann"))
-    papers.amend(number, read_one(typed, names, spelling) else panic("it's a ballot line"))
+    papers.amend(number, read_ruling(typed, names, spelling) else panic("it's a ballot line"))
     lines[number - 1] = typed
     expect papers == read(lines.join("\n"), names, spelling)
   }
@@ -79,15 +79,27 @@ test "amending a ballot is like retyping its line" {
 
 test "a reading is one valid or blank ballot line" {
   spelling = each(Spelling.all)
-  expect read_one(" bo li>ANN ", names, spelling) == :ranked([1, 0])
-    and read_one(" - ", names, spelling) == :invalid
+  expect read_ruling(" bo li>ANN ", names, spelling) == :ranked([1, 0])
+    and read_ruling(" - ", names, spelling) == :invalid
   for text in ["", " ", "# Ann", "Ann\n> Zoë", "Ann\nZoë"] {
-    expect read_one(text, names, spelling) is none
+    expect read_ruling(text, names, spelling) is none
   }
 
-  expect read_one("Ann >", names, spelling) fails :skipped_rank
-  expect read_one("Ann > -", names, spelling) fails :unknown_name
-  expect read_one("Ann > ann", names, spelling) fails :repeated_name
+  expect read_ruling("Ann >", names, spelling) fails :skipped_rank
+  expect read_ruling("Ann > -", names, spelling) fails :unknown_name
+  expect read_ruling("Ann > ann", names, spelling) fails :repeated_name
+}
+
+test "a line that's read by itself is the ballot that the whole bundle has there" {
+  spelling = each(Spelling.all)
+  text = "# Block A\n Zoë > ann \n\nDi\n-\n\u{feff}Ann\n \u{feff}Ann\n\u{feff}# Block B\n"
+  whole = read(text, names, spelling)
+  for number in -1..10 {
+    expect read_line(text, number, names, spelling)?.ballot
+      == whole.numbers.find(number).map(at => whole.ballots[at])
+  }
+
+  expect read_line(text, 2, names, spelling)?.written == "Zoë > ann"
 }
 
 test "files that are joined read as they would without their byte-order marks" {
