@@ -5,7 +5,7 @@ import sha256
 import unicode
 import ./notation { key_of }
 import ./papers
-import ./spelling { Spelling, for_new_counts }
+import ./spelling { Spelling, byte_order_mark, for_new_counts }
 import ./tally { Candidate }
 
 // Names go on the observers' sheet as they are, so none can hold a line break or an escape code.
@@ -92,7 +92,9 @@ pub fn Election.new(
     fail SetupError.unusable_candidate(name)
   }
 
-  if candidates.first_where(name => for_new_counts.trim(name) != name) is some(name) {
+  // A mark at the start of a line is skipped, so such a name's first choices would be lost, or
+  // would go to a namesake.
+  if candidates.first_where(name => name.starts_with(byte_order_mark)) is some(name) {
     fail SetupError.marked_candidate(name)
   }
 

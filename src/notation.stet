@@ -1,5 +1,6 @@
 // What a bundle file means, as README.md and NOTES.md describe it. Only claims use this, and
-// papers.stet is proved to agree with it, so keep the two apart.
+// papers.stet is proved to agree with it, so keep the two apart. They do share one function:
+// `key_of` calls Spelling.key, so no claim says which spellings match, and that's only tested.
 import unicode
 import ./spelling { Spelling }
 import ./tally { Ballot, Candidate }

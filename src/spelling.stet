@@ -11,7 +11,7 @@ pub type Spelling = strict | lenient
 
 pub const for_new_counts = Spelling.lenient
 
-const byte_order_mark = "\u{feff}"
+pub const byte_order_mark = "\u{feff}"
 const dot_above = "\u{307}"
 
 // Returns what's written on a line. Don't trim that again, since a mark that follows a space
