@@ -1,13 +1,11 @@
-import ./election { Bundle }
+import ./samples { election_of }
 import ./tally { Ballot }
 
 // Three candidates, and two bundles of five ballots.
 fn new_count() -> Count {
-  bundles = [
-    Bundle { name: "east", ballots: 5, sha256: "" },
-    Bundle { name: "west", ballots: 5, sha256: "" },
-  ]
-  Count.new(Election.new(["Ann", "Bo", "Cy"], bundles, 10))
+  Count.new(
+    election_of(["Ann", "Bo", "Cy"], [samples.bundle("east", 5), samples.bundle("west", 5)])
+  )
 }
 
 fn Count.ticket_for(edit self, bundle: Size, teller: Name = "Pat") -> Ticket {
@@ -182,9 +180,8 @@ test "whatever the tellers do, the count agrees with one done by hand" (
     if not choices.is_empty() { hand.sheets.push(choices) }
   }
 
-  listed =
-    List.filled_by(3, at => Bundle { name: Name("b{at}"), ballots: bundles[at].size, sha256: "" })
-  poll = Election.new(["Ann", "Bo", "Cy", "Di"], listed, cast.size)
+  listed = List.filled_by(3, at => samples.bundle(Name("b{at}"), bundles[at].size))
+  poll = election_of(["Ann", "Bo", "Cy", "Di"], listed)
   var meeting = Meeting { count: Count.new(poll), bundles }
   for step in steps { meeting.step(step) }
   meeting.finish()

@@ -69,12 +69,7 @@ pub SetupError is Shown {
 }
 
 // `cast` comes from the meeting's register, so it shows up a bundle that was left out.
-pub fn Election.new(
-  candidates: [Name],
-  bundles: [Bundle],
-  cast: Size,
-  id: Text? = none,
-) -> Election {
+pub fn Election.new(candidates: [Name], bundles: [Bundle], cast: Size, id: Text) -> Election {
   claim if succeeds {
     result.candidates == candidates
       and result.bundles == bundles

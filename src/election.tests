@@ -1,19 +1,19 @@
-fn bundle(name: Name, ballots: Size) -> Bundle { Bundle { name, ballots, sha256: "" } }
+import ./samples { bundle, election_of, sample_id }
 
 test "the bundles have to hold exactly the ballots that were cast" {
   bundles = [bundle("east", 3), bundle("west", 0), bundle("post", 2)]
-  expect Election.new(["Ann"], bundles, 5).cast == 5
+  expect Election.new(["Ann"], bundles, 5, sample_id).cast == 5
   cast = each(4, 6)
-  expect Election.new(["Ann"], bundles, cast) fails SetupError.miscounted(5, cast)
-  expect Election.new(["Ann"], [], 0) fails :no_bundles
+  expect Election.new(["Ann"], bundles, cast, sample_id) fails SetupError.miscounted(5, cast)
+  expect election_of(["Ann"], []) fails :no_bundles
 }
 
 test "names that could be mixed up are refused" {
   east = bundle("east", 1)
-  expect Election.new(["Ann", "ANN"], [east], 1) fails :same_candidate("ANN")
-  expect Election.new(["Ann"], [east, east], 2) fails :same_bundle("east")
+  expect election_of(["Ann", "ANN"], [east]) fails :same_candidate("ANN")
+  expect election_of(["Ann"], [east, east]) fails :same_bundle("east")
   name: Name = each("A > B", "#1", "-")
-  expect Election.new(["Ann", name], [east], 1) fails SetupError.unusable_candidate(name)
+  expect election_of(["Ann", name], [east]) fails SetupError.unusable_candidate(name)
 }
 
 test "a name can't forge a line of the sheet" {
@@ -22,7 +22,7 @@ test "a name can't forge a line of the sheet" {
 }
 
 test "candidates and bundles are found whatever their case" {
-  election = Election.new(["Ann", "Bo"], [bundle("east", 1)], 1)
+  election = election_of(["Ann", "Bo"], [bundle("east", 1)])
   expect election.find_candidate("bo") == 1 and election.find_candidate("Cy") is none
   expect election.find_bundle("East") == 0 and election.find_bundle("west") is none
 }
@@ -58,7 +58,7 @@ test "every spelling of a name means that candidate or bundle, and can't be anot
 
   pick = each(0..8)
   names = people.map(spellings => spellings[pick % spellings.size])
-  poll = Election.new(names, names.map(name => bundle(name, 0)), 0)
+  poll = election_of(names, names.map(name => bundle(name, 0)))
   for person, spellings in people {
     for written in spellings {
       expect poll.find_candidate(written) == person and poll.find_bundle(written) == person
@@ -70,18 +70,15 @@ test "every spelling of a name means that candidate or bundle, and can't be anot
       ) fails :repeated_name
 
       both = [names[person], written]
-      expect Election.new(both, [bundle("east", 0)], 0) fails SetupError.same_candidate(written)
-      expect Election.new(
-        ["Ann"],
-        both.map(name => bundle(name, 0)),
-        0,
-      ) fails SetupError.same_bundle(written)
+      expect election_of(both, [bundle("east", 0)]) fails SetupError.same_candidate(written)
+      expect election_of(["Ann"], both.map(name => bundle(name, 0))) fails SetupError.same_bundle(
+        written
+      )
     }
   }
 }
 
 test "a candidate's name can't begin with a byte-order mark, or their votes could go to another" {
-  expect Election.new(["Ann", "\u{feff}Ann"], [bundle("east", 0)], 0) fails :marked_candidate(
-    "\u{feff}Ann"
-  )
+  marked: Name = "\u{feff}Ann"
+  expect election_of(["Ann", marked], [bundle("east", 0)]) fails SetupError.marked_candidate(marked)
 }

@@ -1,6 +1,6 @@
 import system { FakeStdin, FakeStdout }
 import unix { FakeTerminal }
-import ./election { Bundle, Election }
+import ./samples { election_of }
 
 test "an answer is a whole word or its first letter, in any case" {
   expect read_answer(each("y", "yes", " YES\r")) == :yes
@@ -10,7 +10,7 @@ test "an answer is a whole word or its first letter, in any case" {
 
 test "a teller is asked, and an early yes is thrown away, however many reads are paused"
     with Stdin = FakeStdin.new(""), Stdout = FakeStdout.new(), Terminal = FakeTerminal.new() {
-  var state = Count.new(Election.new(["Ann"], [Bundle { name: "all", ballots: 1, sha256: "" }], 1))
+  var state = Count.new(election_of(["Ann"], [samples.bundle("all", 1)]))
   ticket = state.claim_bundle(0, "Pat") else panic("the round is open")
 
   Stdin.after(0s, each("", "y\n"))

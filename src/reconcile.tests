@@ -1,15 +1,12 @@
-import ./election { Bundle }
+import ./samples { bundle, election_of }
 
 test "a round's totals are the sums of its bundles" {
-  bundles = [
-    Bundle { name: "east", ballots: 4, sha256: "" },
-    Bundle { name: "west", ballots: 6, sha256: "" },
-  ]
+  poll = election_of(["Ann", "Bo"], [bundle("east", 4), bundle("west", 6)])
   postings = [
     Posting { teller: "Pat", tally: Tally { votes: [1, 2], invalid: 1 } },
     Posting { teller: "Sam", tally: Tally { votes: [3, 0], exhausted: 1, invalid: 2 } },
   ]
-  round = Round.new(Election.new(["Ann", "Bo"], bundles, 10), postings, "Sam")
+  round = Round.new(poll, postings, "Sam")
   expect round.totals == Tally { votes: [4, 2], exhausted: 1, invalid: 3 }
 }
 

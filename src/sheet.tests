@@ -1,5 +1,6 @@
-import ./election { Bundle, Name }
+import ./election { Name }
 import ./minutes { Place }
+import ./samples { election_of }
 import ./tally { Ballot }
 
 const names: List<Name> = ["Ann", "Bo", "Cy", "Di", "Ed"]
@@ -74,13 +75,9 @@ test "each round adds to the sheet what an observer who follows every paper woul
 ) {
   ballots =
     List.filled_by(2, at => cast.filter(paper => paper.bundle == at).map(paper => paper.ballot()))
-  bundles = List.filled_by(2, at => Bundle {
-    name: bundle_names[at],
-    ballots: ballots[at].size,
-    sha256: "",
-  })
+  bundles = List.filled_by(2, at => samples.bundle(bundle_names[at], ballots[at].size))
 
-  var state = Count.new(Election.new(names, bundles, cast.size))
+  var state = Count.new(election_of(names, bundles))
   while not state.is_over() {
     before = write(state)
     out = state.dropped.map(loser => labels[loser])
@@ -115,8 +112,7 @@ test "each round adds to the sheet what an observer who follows every paper woul
 }
 
 test "a round that's set aside stays on the sheet, and its replacement follows" {
-  bundle = Bundle { name: "east", ballots: 1, sha256: "" }
-  var state = Count.new(Election.new(names[..2], [bundle], 1))
+  var state = Count.new(election_of(names[..2], [samples.bundle("east", 1)]))
   first = state.claim_bundle(0, "Pat") else panic("the round is open")
   state.post(first, Tally { votes: [1, 0] })
   before = write(state)
