@@ -1,4 +1,4 @@
-import ./samples { election_of }
+import ./samples { Below, Paper, election_of }
 import ./tally { Ballot }
 
 // Three candidates, and two bundles of five ballots.
@@ -108,14 +108,8 @@ fn HandCount.strike_off(edit self, loser: Size) {
   @standing.retain(candidate => candidate != loser)
 }
 
-type Choice = Int where 0 <= it <= 3
-type BundleIndex = Int where 0 <= it <= 2
-
-// A paper with no choices is an invalid ballot.
-data Paper { bundle: BundleIndex, choices: List<Choice> }
-
 // `post` and `release` pick any ticket that was ever issued, counting back from the newest.
-type Step = take_on(BundleIndex) | post(u8) | release(u8) | rule(Choice)
+type Step = take_on(Below<3>) | post(u8) | release(u8) | rule(Below<4>)
 
 // Plays the tellers, and keeps its own record of which tickets are good and which bundles are in.
 type Meeting {
@@ -160,7 +154,7 @@ fn Meeting.finish(edit self) {
   for at in @good.keys() { expect @count.release(@issued[at].0, :left) }
   @good.clear()
   for _round in 0..4 {
-    if @count.verdict() is some(:tied(group)) { @step(:rule(Choice(group[0]))) }
+    if @count.verdict() is some(:tied(group)) { @step(:rule(group[0])) }
     for bundle in 0..3 {
       @step(:take_on(bundle))
       @step(:post(0))
@@ -169,17 +163,13 @@ fn Meeting.finish(edit self) {
 }
 
 test "whatever the tellers do, the count agrees with one done by hand" (
-  cast: List<Paper>,
+  cast: List<Paper<3, 4>>,
   steps: List<Step>,
 ) {
-  var bundles: List<List<Ballot>> = [[], [], []], hand = HandCount { sheets: [] }
-  for paper in cast {
-    var choices = List<Size>()
-    for choice in paper.choices { _ = choices.push_unique(choice) }
-    bundles[paper.bundle].push(if choices.is_empty() { :invalid } else { :ranked(choices) })
-    if not choices.is_empty() { hand.sheets.push(choices) }
-  }
+  valid = cast.filter(paper => not paper.choices.is_empty())
+  var hand = HandCount { sheets: valid.map(paper => paper.choices.map(choice => Size(choice))) }
 
+  bundles = samples.bundled(cast)
   listed = List.filled_by(3, at => samples.bundle(Name("b{at}"), bundles[at].size))
   poll = election_of(["Ann", "Bo", "Cy", "Di"], listed)
   var meeting = Meeting { count: Count.new(poll), bundles }

@@ -71,9 +71,8 @@ test "every spelling of a name means that candidate or bundle, and can't be anot
 
       both = [names[person], written]
       expect election_of(both, [bundle("east", 0)]) fails SetupError.same_candidate(written)
-      expect election_of(["Ann"], both.map(name => bundle(name, 0))) fails SetupError.same_bundle(
-        written
-      )
+      bundles = both.map(name => bundle(name, 0))
+      expect election_of(["Ann"], bundles) fails SetupError.same_bundle(written)
     }
   }
 }

@@ -1,32 +1,23 @@
 import ./election { Name }
 import ./minutes { Place }
 import ./samples { election_of }
-import ./tally { Ballot }
 
 const names: List<Name> = ["Ann", "Bo", "Cy", "Di", "Ed"]
 const bundle_names: List<Name> = ["east", "west"]
 const tellers: List<Name> = ["Pat", "Sam"]
 const labels: List<Text> = ["Ann", "Bo", "Cy", "Di", "Ed", "(exhausted)", "(invalid)"]
 
-type Choice = Int where 0 <= it <= 4
-type BundleIndex = Int where 0 <= it <= 1
-
-// A paper with no choices is an invalid ballot.
-data Paper { bundle: BundleIndex, choices: List<Choice> }
-
-fn Paper.ballot(self) -> Ballot {
-  if @choices.is_empty() { :invalid } else { :ranked(@choices.map(choice => Size(choice))) }
-}
+type Paper = samples.Paper<2, 5>
 
 // Which pile an observer sees the paper on, once these candidates are out.
-fn Paper.pile(self, out: [Text]) -> Text {
-  if @choices.is_empty() { return "(invalid)" }
-  best = @choices.first_where(choice => not out.has(labels[choice])) else return "(exhausted)"
+fn pile_seen(paper: Paper, out: [Text]) -> Text {
+  if paper.choices.is_empty() { return "(invalid)" }
+  best = paper.choices.first_where(choice => not out.has(labels[choice])) else return "(exhausted)"
   labels[best]
 }
 
 fn pile_size(papers: [Paper], out: [Text], label: Str) -> Int {
-  papers.count(paper => paper.pile(out) == label)
+  papers.count(paper => pile_seen(paper, out) == label)
 }
 
 // The rows that say where these papers are, bundle by bundle.
@@ -51,7 +42,7 @@ fn observed_tables(cast: [Paper], out: [Text]) -> Text {
   }
 
   earlier = out[..out.size - 1]
-  moved = cast.filter(paper => paper.pile(earlier) == loser)
+  moved = cast.filter(paper => pile_seen(paper, earlier) == loser)
   text.add("Before Transfer After\n")
   for label in labels.filter(label => not earlier.has(label)) {
     change = if label == loser { -moved.size } else { pile_size(moved, out, label) }
@@ -73,8 +64,7 @@ test "each round adds to the sheet what an observer who follows every paper woul
   cast: List<Paper>,
   rulings: [u8; 5],
 ) {
-  ballots =
-    List.filled_by(2, at => cast.filter(paper => paper.bundle == at).map(paper => paper.ballot()))
+  ballots = samples.bundled(cast)
   bundles = List.filled_by(2, at => samples.bundle(bundle_names[at], ballots[at].size))
 
   var state = Count.new(election_of(names, bundles))
