@@ -79,12 +79,12 @@ claim never uses files except [
 // Counts ranked ballots in rounds, with any number of tellers sharing one folder.
 type Command =
   | open(folder: cli.File, bundles: Files, Open)  // start a count, and seal its bundles
-  | tell(folder: cli.File, Tell)  // join a count as a teller
+  | tell(folder: cli.File, Person)  // join a count as a teller
   | status(folder: cli.File)  // show who has each bundle
   | reassign(folder: cli.File, bundle: Text)  // take a bundle back from its teller
   | decide(folder: cli.File, Decide)  // give the chair's ruling on a tie
   | undecide(folder: cli.File)  // take back the latest ruling on a tie
-  | challenge(folder: cli.File, bundle: Text, line: Int, Tell)  // refer a ballot to the chair
+  | challenge(folder: cli.File, bundle: Text, line: Int, Person)  // refer a ballot to the chair
   | rule(folder: cli.File, bundle: Text, line: Int, Rule)  // rule on a ballot, as the chair
   | sheet(folder: cli.File)  // print the observers' sheet
 
@@ -93,7 +93,7 @@ data Open {
   cast: Size,         // how many ballots were cast, by the meeting's register
 }
 
-data Tell {
+data Person {
   name: Name,  // your name, for the sheet
 }
 
@@ -112,9 +112,17 @@ type Names = List<Name> where it.size > 0, "is needed"
 
 Command is cli.Cli
 Open is cli.Cli { candidates as "-c --candidate NAME", cast as "--cast N" }
-Tell is cli.Cli { name as "--as NAME" }
+Person is cli.Cli { name as "--as NAME" }
 Decide is cli.Cli { loser as "--drop NAME" }
 Rule is cli.Cli { reads as "--reads RANKING" }
+
+fn Command.folder(self) -> cli.File {
+  match self {
+    :status(folder) | :undecide(folder) | :sheet(folder) => folder
+    :tell(folder, _) | :reassign(folder, _) | :decide(folder, _) => folder
+    :open(folder, _, _) | :challenge(folder, _, _, _) | :rule(folder, _, _, _) => folder
+  }
+}
 
 fn open_count(folder: Store, files: [cli.File], options: Open) {
   // Each count gets its own id, whatever its input.
@@ -161,22 +169,20 @@ fn run(command: Command) {
     if reading is :ranked([_]) { command is :rule(_, _, _, given) and given.only }
   }
 
+  folder = Store.new(command.folder().setting())
   match command {
-    :open(folder, files, options) => open_count(Store.new(folder.setting()), files, options)
-    :tell(folder, options) => teller.work(Store.new(folder.setting()), options.name)
-    :status(folder) => io.write_stdout(oversight.status(Store.new(folder.setting())))
-    :reassign(folder, bundle) =>
-      io.write_stdout(oversight.reassign(Store.new(folder.setting()), bundle))
-    :decide(folder, ruling) =>
-      io.write_stdout(oversight.decide(Store.new(folder.setting()), ruling.loser))
-    :undecide(folder) => io.write_stdout(oversight.undecide(Store.new(folder.setting())))
-    :challenge(folder, bundle, line, options) =>
-      io.write_stdout(oversight.challenge(Store.new(folder.setting()), bundle, line, options.name))
-    :rule(folder, bundle, line, Rule { reads: some(ranking), only, .. }) =>
-      io.write_stdout(oversight.rule(Store.new(folder.setting()), bundle, line, ranking, only))
-    :rule(folder, bundle, line, _) =>
-      io.write_stdout(oversight.let_stand(Store.new(folder.setting()), bundle, line))
-    :sheet(folder) => print_sheet(Store.new(folder.setting()))
+    :open(_, files, options) => open_count(folder, files, options)
+    :tell(_, person) => teller.work(folder, person.name)
+    :status(_) => io.write_stdout(oversight.status(folder))
+    :reassign(_, bundle) => io.write_stdout(oversight.reassign(folder, bundle))
+    :decide(_, ruling) => io.write_stdout(oversight.decide(folder, ruling.loser))
+    :undecide(_) => io.write_stdout(oversight.undecide(folder))
+    :challenge(_, bundle, line, person) =>
+      io.write_stdout(oversight.challenge(folder, bundle, line, person.name))
+    :rule(_, bundle, line, Rule { reads: some(ranking), only, .. }) =>
+      io.write_stdout(oversight.rule(folder, bundle, line, ranking, only))
+    :rule(_, bundle, line, _) => io.write_stdout(oversight.let_stand(folder, bundle, line))
+    :sheet(_) => print_sheet(folder)
   }
 }
 
@@ -195,6 +201,7 @@ fn read_command() -> Command {
   cli.read<Command>("tellers")
 }
 
+// This is pub for the tests in scenes/.
 pub fn main() -> u8 {
   command = read_command() catch e { return cli.report(e) }
   run(command) catch e {
