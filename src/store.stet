@@ -31,6 +31,13 @@ const sealed_folder = "sealed"
 
 fn sealed_file(bundle: Bundle) -> Text { "{sealed_folder}/{bundle.name}" }
 
+// The path of one of the count's files, for reading it without the lock. Unlike Path.inside, this
+// refuses a forged bundle name that has a slash, and a link that leads out of sealed/.
+fn Store.path_of(self, file: Str) -> Path {
+  (folder, some(name)) = file.cut('/') else return "{@top}/{file}"
+  "{@top}/{folder}/{name}"
+}
+
 // Files are only written through the folder that was locked, since its path may lead to another by
 // then. The kernel releases the lock however this process ends, so it's never left stale.
 type Locked { folder: io.Folder, lock: io.Lock }
@@ -92,7 +99,7 @@ fn Locked.check_not_in_the_way(self, file: Str, text: Str) {
 }
 
 // This takes no lock, so the count may have changed by the time it returns.
-pub fn Store.load(self) -> Count { @load_by(() => io.read("{@top}/{count_file}")) }
+pub fn Store.load(self) -> Count { @load_by(() => io.read(@path_of(count_file))) }
 
 fn Store.load_locked(self, locked: Locked) -> Count {
   @load_by(() => locked.folder.read(count_file))
@@ -227,7 +234,7 @@ fn Locked.abandoned_tickets(self, state: Count) -> List<Ticket> {
 pub fn Store.read_bundle(self, bundle: Bundle) -> Text {
   claim if succeeds { election.fingerprint(result) == bundle.sha256 }
 
-  file: Path = "{@top}/{sealed_folder}/{bundle.name}"
+  file = @path_of(sealed_file(bundle))
 
   // Reading a named pipe would wait for a writer.
   if io.stat(file) is some(found) and found.kind is not :file | :folder {

@@ -161,7 +161,7 @@ test "there's no sheet if a bundle hasn't its recorded number of ballots" with s
 
 test "the sheet names a bundle whose forged name can't be a file's" with scenarios {
   with_finished_count(() => {
-    name = each("..", "../claims.lock")
+    name = each("..", "../claims.lock", "inner/west")
     forge("west", name)
     expect run_command("sheet count") == refusal("no sealed bundle can be named {name}")
   })
