@@ -18,14 +18,14 @@
 
 ## Other rules
 ### Names and ballots
-- One unknown name, repeated name or skipped rank makes the whole ballot invalid, even if its first choice is clear.
+- One unknown name, repeated name or skipped rank makes the whole ballot invalid, even if its first choice is clear. The teller's prompt only lists the invalid ballots in round 1.
 - An i is the same with or without its dot even if it has an accent too, though that accent counts.
 - Several byte-order marks at the start of a line, or of a ranking, are ignored like one. A mark anywhere else counts, even after a leading space.
 - A candidate's name can't contain `>`, begin with `#` or a byte-order mark, or be `-`, and no name can have control characters. `open` also refuses a candidate named `(invalid)` or `(exhausted)`, in any spelling, though an older count that has one still works.
 - A bundle is known by its file's name, and may be empty.
 
 ### The count's folder
-- `open` copies the bundles into the count's folder, and later edits to the originals change nothing. It lists each invalid ballot, and so does the teller's prompt in round 1.
+- Once a count is open, edits to the original bundles change nothing.
 - `open` refuses a folder that already has a count, or in which it would overwrite a different file: a sealed/NAME that isn't that bundle, or a claims.lock that isn't empty.
 - Each `open` makes a different count, even from the same input. A teller whose count has been replaced or removed exits with 1, and says which: at once if they were waiting, or else when they answer, whatever the answer is.
 - A copy of a count's folder is the same count. So are two counts of the same input that were both opened before counts had ids. Stop the tellers before you put one in the other's place.
@@ -38,14 +38,14 @@
 - A teller with nothing to claim waits, even through a tie, and exits when the count is over, even if a challenge is open. Ctrl-C is safe at any time.
 - The end of a teller's input counts as quit. If it comes during a wait, as a Ctrl-D may, they leave at the next tally.
 - At a terminal, answers that were typed before a tally appeared are thrown away, even half-typed ones. Those from a pipe or a file are kept.
-- A teller who answers no isn't offered that bundle again in that round, unless they leave and rejoin. Another teller's yes is enough to post it, unless one of its ballots is challenged.
+- A teller who answers no isn't offered that bundle again in that round, unless they leave and rejoin, or the chair then rules on any ballot or takes back a tie ruling. Another teller's yes is enough to post it, unless one of its ballots is challenged.
 - A no doesn't keep a teller from a bundle if, since that tally was shown, the bundle has had a challenge or a ruling, or the count has gone back.
 - A late yes to a claim that was set aside is told so, however far the count has got since.
 - A reassigned bundle goes to whichever teller is free first. That may be the same one, under a new claim.
 - If a sealed copy has been altered, a teller who claims it stops with an error, and is recorded as having left. Each teller who is free then does the same, so the count stands still until the copy is restored.
 
 ### Rounds and ties
-- The count ends as soon as one candidate has more than half of the votes still in play, which leaves out exhausted and invalid ballots. If no ballot is valid, nobody is elected.
+- If no ballot is valid, nobody is elected.
 - One candidate is eliminated each round, even if several have no votes. Every tie for last place goes to the chair of the meeting, even at no votes or between the last two.
 - While a challenge is open, `decide` says so before it looks at the name or for a tie. `undecide` still works.
 - If no tie ruling stands, `undecide` says that there's none to take back, even if the count is over.
