@@ -139,8 +139,9 @@ pub fn Hold.is_out_of_date(self, now: Count) -> Bool {
     or now.minutes_on(@ticket.bundle) != @state.minutes_on(@ticket.bundle)
 }
 
-// A restored copy of this count has the same election, and may have issued the same ticket after
-// the chair ruled another way. In the count that issued it, those rulings would have voided it.
+// Fails unless this claim was made in `now`. A restored copy has the same election, and may have
+// issued just the same ticket. But a ruling voids a claim, so if the ticket is still good under
+// other rulings, it's the copy's.
 pub fn Hold.check_belongs_to(self, now: Count) {
   check_same_count(now, @state.election)
   if now.holds(@ticket) and (now.dropped != @state.dropped or @is_out_of_date(now)) {
@@ -179,7 +180,8 @@ pub fn Store.claim_bundle(self, joined: Election, choose: fn(edit Count) -> Tick
   was = @load_locked(locked)
   check_same_count(was, joined)
 
-  // Each change below continues the last, so what's saved continues what was read.
+  // Each change below continues the last, so what's saved continues what was read. The prover can
+  // do without the steps that say so, but they show a reader why.
   var state = copy was
   for abandoned in locked.abandoned_tickets(was) {
     invariant state.continues(was)
